@@ -1,0 +1,47 @@
+// A layout as the student wrote it: the object, and then each part with what places it.
+
+import ./length { Distance, Length }
+
+pub type FocalLength = Length where not it.is_zero()
+pub type Extent = Length where not it.negative and not it.is_zero()
+
+pub data Object { height: Extent?, position: Distance }
+
+pub type Part = lens(FocalLength) | opening(diameter: Extent) | screen
+
+pub type Spacing =
+  | gap(Distance)   // from the part before, as in `80 A12`
+  | unknown         // `? A12`
+  | mark(Distance)  // held at a position on the rail, as in `A12@230`
+
+pub data Step { spacing: Spacing, part: Part }
+pub data Layout { object: Object, steps: List<Step> }
+
+pub fn Part.text(self) -> Text {
+  match self {
+    :lens(focal_length) => "L{length.signed_text(focal_length)}"
+    :opening(diameter) => "A{length.text(diameter)}"
+    :screen => "S"
+  }
+}
+
+pub fn Step.text(self) -> Text {
+  match @spacing {
+    :gap(gap) => "{length.text(gap)} {@part.text()}"
+    :unknown => "? {@part.text()}"
+    :mark(position) => "{@part.text()}@{length.text(position)}"
+  }
+}
+
+// The object's position is left out if it's 0, unless other parts have positions too.
+pub fn Layout.text(self) -> Text {
+  var line = "O"
+  if @object.height is some(height) { line.add(length.text(height)) }
+  if not @object.position.is_zero() or @steps.any(step => step.spacing is :mark(_)) {
+    line.add("@{length.text(@object.position)}")
+  }
+
+  for step in @steps { line.add(" {step.text()}") }
+
+  line
+}

@@ -1,0 +1,121 @@
+// Reads a line of shorthand, such as `O 150 L+100 80 A12 ? S`.
+
+import big { Integer }
+import ./layout { Extent, FocalLength, Layout, Object, Part, Spacing, Step }
+import ./length { Distance, Length }
+
+pub table Problem | message: Str {
+  not_a_word      | "expected a gap, ?, O, a lens such as L+100, an opening such as A12, or S"
+  not_a_number    | "expected a number of millimeters, such as 12.5"
+  too_fine        | "a length has at most three decimal places"
+  negative        | "a gap or a rail position can't be negative"
+  zero_focus      | "a focal length can't be 0"
+  no_extent       | "a height or a diameter has to be more than 0"
+  no_object       | "a layout begins with the object, O"
+  second_object   | "a layout has only one object"
+  nothing_after   | "a lens, an opening or a screen has to come after this"
+  two_gaps        | "there's already a gap here, with no part after it"
+  no_gap          | "this part needs a gap before it (0 if the two touch) or an @ position"
+  gap_and_mark    | "a part has a gap before it or an @ position, but not both"
+  past_screen     | "nothing can come after the screen"
+  second_unknown  | "only one gap can be unknown. To slide a lens, hold the screen: O ? L+100 S@450"
+  nothing_to_find | "an unknown gap needs a screen, S, to bring into focus"
+}
+
+// Words are numbered from 1.
+pub data Mistake { word_number: Int, word: Text, problem: Problem }
+pub data Blank {}
+
+type Word = object(Object) | spacing(Spacing) | part(Part, mark: Distance?)
+
+fn read_length(text: Str) -> Length {
+  length.read(text) catch e {
+    fail match e {
+      :not_a_number => Problem.not_a_number
+      :too_fine => Problem.too_fine
+    }
+  }
+}
+
+fn read_distance(text: Str) -> Distance {
+  Distance.of(read_length(text)) else fail Problem.negative
+}
+
+fn read_extent(text: Str) -> Extent { Extent.of(read_length(text)) else fail Problem.no_extent }
+
+fn read_word(text: Str) -> Word {
+  if text == "?" { return :spacing(:unknown) }
+  if text.get(0) is some('0'..='9' | '+' | '-' | '.') { return :spacing(:gap(read_distance(text))) }
+
+  upper = text.upper_ascii()
+  (name, position) = upper.cut('@')
+  mark = if position is some(digits) { some(read_distance(digits)) } else { none }
+  if name.strip_prefix("O") is some(size) {
+    height = if size.is_empty() { none } else { some(read_extent(size)) }
+    :object(Object { height, position: mark else Integer.from_int(0) })
+  } else if name.strip_prefix("L") is some(size) {
+    :part(:lens(FocalLength.of(read_length(size)) else fail Problem.zero_focus), mark)
+  } else if name.strip_prefix("A") is some(size) {
+    :part(:opening(read_extent(size)), mark)
+  } else if name == "S" {
+    :part(:screen, mark)
+  } else {
+    fail Problem.not_a_word
+  }
+}
+
+// The steps that have been read, and a gap that's still waiting for its part.
+type Draft { steps: List<Step> = [], waiting: Spacing? = none }
+
+fn Draft.has_screen(self) -> Bool { @steps.last()?.part is some(:screen) }
+
+fn Draft.has_unknown(self) -> Bool { @steps.any(step => step.spacing is :unknown) }
+
+fn Draft.add(edit self, word: Word) {
+  if @has_screen() { fail Problem.past_screen }
+
+  match word {
+    :object(_) => fail Problem.second_object
+    :spacing(spacing) => {
+      if @waiting is not none { fail Problem.two_gaps }
+      if spacing is :unknown and @has_unknown() { fail Problem.second_unknown }
+      @waiting = spacing
+    }
+    :part(part, none) => {
+      spacing = @waiting.take() else fail Problem.no_gap
+      @steps.push(Step { spacing, part })
+    }
+    :part(part, some(position)) => {
+      if @waiting is not none { fail Problem.gap_and_mark }
+      @steps.push(Step { spacing: :mark(position), part })
+    }
+  }
+}
+
+fn mistake(words: [Str], at: Int, problem: Problem) -> Mistake {
+  Mistake { word_number: at + 1, word: words[at], problem }
+}
+
+// The layout that's returned has at least one step. A screen can only be its last, and it has at
+// most one unknown gap, and then a screen too.
+pub fn parse(line: Str) -> Layout {
+  words = line.words().list()
+  first = words.first() else fail Blank {}
+  first_word = read_word(first) catch problem { fail mistake(words, 0, problem) }
+  :object(object) = first_word else fail mistake(words, 0, :no_object)
+
+  var draft = Draft {}
+  for at in 1..words.size {
+    draft.add(read_word(words[at])) catch problem { fail mistake(words, at, problem) }
+  }
+
+  if draft.waiting is not none or draft.steps.is_empty() {
+    fail mistake(words, words.size - 1, :nothing_after)
+  }
+
+  if not draft.has_screen() and words.find("?") is some(at) {
+    fail mistake(words, at, :nothing_to_find)
+  }
+
+  Layout { object, steps: draft.steps }
+}
