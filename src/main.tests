@@ -1,0 +1,27 @@
+import server/scenarios { CommandResult, run_command }
+
+fn with_tool(scene: fn()) { scenarios.run(main, autostart: false, scene) }
+
+fn refusal(reason: Str) -> CommandResult {
+  CommandResult { exit_code: 2, stderr: "bench: {reason}\n" }
+}
+
+test "a line is rewritten both ways, with or without quotes" with scenarios {
+  with_tool(() => {
+    expected = CommandResult { stdout: "Gaps: O 150 S\nRail: O@0 S@150\n" }
+    expect run_command("'O 150 S'") == expected
+    expect run_command("O@0 S@150") == expected
+  })
+}
+
+test "a mistake is refused with its reason" with scenarios {
+  with_tool(() => {
+    expect run_command("O -5 S")
+      == refusal("word 2, '-5': a gap or a rail position can't be negative")
+    expect run_command("O 150 L+100 S@90")
+      == refusal("'S@90' is out of order: the line before it reaches 150")
+    expect run_command("' '") == refusal("the layout is empty. Try 'O 150 L+100 80 A12 ? S'")
+    expect run_command("").exit_code == 2
+    expect run_command("--help").stdout.contains("usage")
+  })
+}

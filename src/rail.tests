@@ -1,0 +1,24 @@
+import ./shorthand
+
+fn rail(line: Str) -> Rail { Rail.of(shorthand.parse(line)) }
+
+fn positions(line: Str) -> Text { rail(line).as_positions().text() }
+
+fn gaps(line: Str) -> Text { rail(line).as_gaps().text() }
+
+expect positions("O 150 L+100 80 A12 220 S") == "O@0 L+100@150 A12@230 S@450"
+expect gaps("O@0 L+100@150 A12@230 S@450") == "O 150 L+100 80 A12 220 S"
+expect positions("O5@20 0.1 L+100 0.2 A12 0 A9") == "O5@20 L+100@20.1 A12@20.3 A9@20.3"
+expect gaps("O@20 L+100@170 80 A12 S@250") == "O@20 150 L+100 80 A12 0 S"
+expect rail("O 150 L+100 S@149.999") fails OutOfOrder { .. }
+expect rail("O@10 S@9") fails OutOfOrder { .. }
+expect rail("O ? L+100 50 A12 S@49") fails OutOfOrder { .. }
+
+test "whole-millimeter gaps come back from rail positions unchanged" (first: u64, rest: List<u64>) {
+  var line = "O {first} L-50"
+  for at, gap in rest {
+    line.add(" {gap} {if at % 2 == 0 { "A12" } else { "L+100" }}")
+  }
+
+  expect gaps(positions(line)) == line
+}
