@@ -19,10 +19,35 @@ fn position_before(object: Object, mounts: [Mount], at: Size) -> Distance {
   if at == 0 { object.position } else { mounts[at - 1].position }
 }
 
+// Where the line has reached after its first `count` steps.
+spec fn reach(layout: Layout, count: Int) -> Int {
+  decreases count
+
+  if count <= 0 or count > layout.steps.size { return layout.object.position.value() }
+  match layout.steps[count - 1].spacing {
+    :gap(gap) => reach(layout, count - 1) + gap.value()
+    :unknown => reach(layout, count - 1)
+    :mark(mark) => mark.value()
+  }
+}
+
 // Puts each part on the rail. An unknown gap is closed, to 0.
 pub fn Rail.of(layout: Layout) -> Rail {
+  claim succeeds == every at in 0..layout.steps.size { reach(layout, at) <= reach(layout, at + 1) }
+  claim if succeeds {
+    result.object == layout.object and result.mounts.size == layout.steps.size
+  }
+
+  claim if succeeds {
+    every at, mount in result.mounts {
+      mount.part == layout.steps[at].part and mount.position.value() == reach(layout, at + 1)
+    }
+  }
+
   var mounts = List<Mount>()
   for at, step in layout.steps {
+    invariant every done in 0..at { reach(layout, done) <= reach(layout, done + 1) }
+
     earliest = position_before(layout.object, mounts, at)
     position = match step.spacing {
       :gap(gap) => earliest.add(gap)
@@ -44,6 +69,11 @@ pub fn Rail.gap_before(self, at: Size) -> Distance {
 }
 
 pub fn Rail.as_gaps(self) -> Layout {
+  claim result.object == @object and result.steps.size == @mounts.size
+  claim every at, step in result.steps {
+    step == Step { spacing: :gap(@gap_before(at)), part: @mounts[at].part }
+  }
+
   var steps = List<Step>()
   for at, mount in @mounts {
     steps.push(Step { spacing: :gap(@gap_before(at)), part: mount.part })
@@ -56,4 +86,21 @@ pub fn Mount.as_step(self) -> Step { Step { spacing: :mark(@position), part: @pa
 
 pub fn Rail.as_positions(self) -> Layout {
   Layout { object: @object, steps: @mounts.map(mount => mount.as_step()) }
+}
+
+// Converting gaps to rail positions and back always succeeds, and gives the same layout.
+pub proof fn gaps_come_back(layout: Layout) {
+  require layout.steps.all(step => step.spacing is :gap(_))
+
+  claim Rail.of(Rail.of(layout).as_positions()).as_gaps() == layout
+
+  prove every at in 0..layout.steps.size { reach(layout, at) <= reach(layout, at + 1) }
+
+  rail = Rail.of(layout)
+  marks = rail.as_positions()
+  prove every at in 0..=layout.steps.size { reach(marks, at) == reach(layout, at) }
+  again = Rail.of(marks)
+  prove every at, step in layout.steps { again.as_gaps().steps[at] == step } by {
+    if step.spacing is :gap(gap) { gap.equals_by_value(again.gap_before(at)) }
+  }
 }
