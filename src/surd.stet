@@ -1,0 +1,206 @@
+// Exact numbers with one square root in them, which is what solving for a gap gives. With floats,
+// rounding would decide whether an image is at infinity, or whether a gap of 0 is negative.
+
+import big { Integer }
+
+pub type Natural = Integer where not it.negative
+pub type Positive = Integer where not it.negative and not it.is_zero()
+
+// The number (whole + multiple * √radicand) / denominator. It isn't kept in lowest terms, so `==`
+// doesn't compare values. The radicand is 0, or else isn't a square, which `div` relies on.
+pub type Surd {
+  pub readonly whole: Integer,
+  pub readonly multiple: Integer,
+  pub readonly radicand: Natural,
+  pub readonly denominator: Positive,
+}
+
+// Rounds down. The library's root isn't proved, so it's checked here.
+fn square_root(square: Natural) -> Natural {
+  claim result.value() * result.value() <= square.value()
+  claim square.value() < (result.value() + 1) * (result.value() + 1)
+
+  root = square.magnitude.sqrt().to_integer()
+  next = root.add_int(1)
+  if root.mul(root).compare(square) > 0 or next.mul(next).compare(square) <= 0 {
+    panic("big's square root is wrong")
+  }
+
+  root
+}
+
+pub fn Surd.fraction(numerator: Integer, denominator: Integer) -> Surd {
+  require not denominator.is_zero()
+
+  zero = Integer.from_int(0)
+  from_parts(numerator, zero, zero, denominator)
+}
+
+pub fn Surd.of(whole: Integer) -> Surd { Surd.fraction(whole, Integer.from_int(1)) }
+
+// Returns (whole + multiple * √radicand) / denominator.
+pub fn Surd.new(
+  whole: Integer,
+  multiple: Integer,
+  radicand: Natural,
+  denominator: Integer,
+) -> Surd {
+  require not denominator.is_zero()
+
+  root = square_root(radicand)
+  if root.mul(root).compare(radicand) == 0 {
+    Surd.fraction(whole.add(multiple.mul(root)), denominator)
+  } else {
+    from_parts(whole, multiple, radicand, denominator)
+  }
+}
+
+fn from_parts(whole: Integer, multiple: Integer, radicand: Natural, denominator: Integer) -> Surd {
+  require not denominator.is_zero()
+
+  if denominator.negative {
+    Surd { whole: whole.neg(), multiple: multiple.neg(), radicand, denominator: denominator.neg() }
+  } else {
+    Surd { whole, multiple, radicand, denominator }
+  }
+}
+
+// Returns the same square root that both numbers have, unless one is a plain fraction.
+fn shared_radicand(a: Surd, b: Surd) -> Natural {
+  require a.multiple.is_zero() or b.multiple.is_zero() or a.radicand == b.radicand
+
+  if a.multiple.is_zero() { b.radicand } else { a.radicand }
+}
+
+pub fn Surd.neg(self) -> Surd {
+  Surd { ..self, whole: @whole.neg(), multiple: @multiple.neg() }
+}
+
+pub fn Surd.abs(self) -> Surd {
+  if @sign() < 0 { @neg() } else { self }
+}
+
+pub fn Surd.add(self, other: Surd) -> Surd {
+  Surd {
+    whole: @whole.mul(other.denominator).add(other.whole.mul(@denominator)),
+    multiple: @multiple.mul(other.denominator).add(other.multiple.mul(@denominator)),
+    radicand: shared_radicand(self, other),
+    denominator: @denominator.mul(other.denominator),
+  }
+}
+
+pub fn Surd.sub(self, other: Surd) -> Surd { @add(other.neg()) }
+
+pub fn Surd.mul(self, other: Surd) -> Surd {
+  radicand = shared_radicand(self, other)
+  Surd {
+    whole: @whole.mul(other.whole).add(@multiple.mul(other.multiple).mul(radicand)),
+    multiple: @whole.mul(other.multiple).add(@multiple.mul(other.whole)),
+    radicand,
+    denominator: @denominator.mul(other.denominator),
+  }
+}
+
+// Returns none if `other` is 0.
+pub fn Surd.div(self, other: Surd) -> Surd? {
+  if other.sign() == 0 { return none }
+
+  // 1 / (a + b√r) is (a - b√r) / (a² - b²r).
+  Surd { whole, multiple, radicand, denominator } = other
+  norm = whole.mul(whole).sub(multiple.mul(multiple).mul(radicand))
+  @mul(from_parts(whole.mul(denominator), multiple.neg().mul(denominator), radicand, norm))
+}
+
+// Unlike n², this keeps numbers in order, so it can clear a square root from a comparison.
+pub spec fn signed_square(n: Int) -> Int {
+  if n < 0 { -(n * n) } else { n * n }
+}
+
+proof fn signed_square_keeps_order(a: Int, b: Int) {
+  claim (a <= b) == (signed_square(a) <= signed_square(b))
+}
+
+// This has the same sign as the number minus `n`.
+pub spec fn Surd.excess(self, n: Int) -> Int {
+  opaque
+
+  signed_square(@whole.value() - n * @denominator.value())
+    + signed_square(@multiple.value()) * @radicand.value()
+}
+
+proof fn excess_falls(number: Surd, low: Int, high: Int) {
+  claim if low < high { number.excess(low) > number.excess(high) }
+
+  whole = number.whole.value()
+  denominator = number.denominator.value()
+  prove if low < high { low * denominator < high * denominator }
+  signed_square_keeps_order(whole - low * denominator, whole - high * denominator)
+}
+
+// Returns -1, 0 or 1, as this number is less than, equal to or greater than `n`.
+pub fn Surd.compare(self, n: Integer) -> Int {
+  claim result == @excess(n.value()).sign()
+
+  offset = @whole.sub(n.mul(@denominator))
+  offset.mul(offset.abs()).add(@multiple.mul(@multiple.abs()).mul(@radicand)).sign()
+}
+
+pub fn Surd.sign(self) -> Int { @compare(Integer.from_int(0)) }
+
+// Returns multiple * √radicand, rounded down.
+fn root_floor(multiple: Integer, radicand: Natural) -> Integer {
+  spec target = signed_square(multiple.value()) * radicand.value()
+  claim signed_square(result.value()) <= target < signed_square(result.value() + 1)
+
+  square = multiple.mul(multiple).mul(radicand)
+  root = square_root(square)
+  if not multiple.negative { return root }
+  if root.mul(root).compare(square) == 0 { root.neg() } else { root.neg().sub_int(1) }
+}
+
+fn Surd.floor(self) -> Integer {
+  claim @excess(result.value()) >= 0 and @excess(result.value() + 1) < 0
+
+  root = root_floor(@multiple, @radicand)
+  division = @whole.add(root).div_rem_floor(@denominator) else panic("a denominator is positive")
+
+  spec needed = division.quotient.value() * @denominator.value() - @whole.value()
+  proof signed_square_keeps_order(needed, root.value())
+  proof signed_square_keeps_order(root.value() + 1, needed + @denominator.value())
+  prove signed_square(@whole.value() - division.quotient.value() * @denominator.value())
+    == -signed_square(needed)
+  prove signed_square(@whole.value() - (division.quotient.value() + 1) * @denominator.value())
+    == -signed_square(needed + @denominator.value())
+  division.quotient
+}
+
+// Returns the nearest whole number, and rounds a half away from 0.
+pub fn Surd.rounded(self) -> Integer {
+  // It never rounds past a whole number, so it keeps any whole limits that the number is within.
+  claim every limit: Int {
+    if @excess(limit) >= 0 { result.value() >= limit }
+  }
+
+  claim every limit: Int {
+    if @excess(limit) <= 0 { result.value() <= limit }
+  }
+
+  below = @floor()
+  prove every limit: Int {
+    if limit > below.value() { @excess(limit) < 0 }
+  } by {
+    excess_falls(self, below.value() + 1, limit)
+  }
+
+  prove every limit: Int {
+    if limit < below.value() { @excess(limit) > 0 }
+  } by {
+    excess_falls(self, limit, below.value())
+  }
+
+  if @compare(below) == 0 { return below }
+
+  doubled = Surd { ..self, whole: @whole.mul_int(2), multiple: @multiple.mul_int(2) }
+  past_half = doubled.compare(below.mul_int(2).add_int(1))
+  if past_half > 0 or (past_half == 0 and not below.negative) { below.add_int(1) } else { below }
+}
