@@ -38,20 +38,35 @@ pub fn Surd.fraction(numerator: Integer, denominator: Integer) -> Surd {
 
 pub fn Surd.of(whole: Integer) -> Surd { Surd.fraction(whole, Integer.from_int(1)) }
 
-// Returns (whole + multiple * √radicand) / denominator.
-pub fn Surd.new(
+// Whether this is (whole ± √radicand) / denominator, with the root either worked out or kept.
+pub spec fn Surd.is_plus_or_minus(self, whole: Int, radicand: Int, denominator: Int) -> Bool {
+  offset = @whole.value() - whole
+  @denominator.value() == denominator
+    and if @multiple.value() == 0 {
+      offset * offset == radicand
+    } else {
+      offset == 0 and @multiple.value().abs() == 1 and @radicand.value() == radicand
+    }
+}
+
+// Returns (whole - √radicand) / denominator and (whole + √radicand) / denominator.
+pub fn Surd.plus_or_minus(
   whole: Integer,
-  multiple: Integer,
   radicand: Natural,
-  denominator: Integer,
-) -> Surd {
-  require not denominator.is_zero()
+  denominator: Positive,
+) -> (Surd, Surd) {
+  claim result.0.is_plus_or_minus(whole.value(), radicand.value(), denominator.value())
+  claim result.1.is_plus_or_minus(whole.value(), radicand.value(), denominator.value())
+  claim if radicand.value() > 0 { result.0.differs_from(result.1) }
 
   root = square_root(radicand)
   if root.mul(root).compare(radicand) == 0 {
-    Surd.fraction(whole.add(multiple.mul(root)), denominator)
+    (Surd.fraction(whole.sub(root), denominator), Surd.fraction(whole.add(root), denominator))
   } else {
-    from_parts(whole, multiple, radicand, denominator)
+    (
+      Surd { whole, multiple: Integer.from_int(-1), radicand, denominator },
+      Surd { whole, multiple: Integer.from_int(1), radicand, denominator },
+    )
   }
 }
 
@@ -109,6 +124,14 @@ pub fn Surd.div(self, other: Surd) -> Surd? {
   Surd { whole, multiple, radicand, denominator } = other
   norm = whole.mul(whole).sub(multiple.mul(multiple).mul(radicand))
   @mul(from_parts(whole.mul(denominator), multiple.neg().mul(denominator), radicand, norm))
+}
+
+// Whether two numbers with the same radicand have different values.
+pub spec fn Surd.differs_from(self, other: Surd) -> Bool {
+  (mine, theirs) = (@denominator.value(), other.denominator.value())
+  @radicand.value() == other.radicand.value()
+    and (@whole.value() * theirs != other.whole.value() * mine
+      or (@radicand.value() > 0 and @multiple.value() * theirs != other.multiple.value() * mine))
 }
 
 // Unlike n², this keeps numbers in order, so it can clear a square root from a comparison.

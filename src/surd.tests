@@ -1,10 +1,10 @@
 fn surd(whole: Int, multiple: Int, radicand: Size, denominator: Int) -> Surd {
-  Surd(
-    Integer.from_int(whole),
-    Integer.from_int(multiple),
-    Integer.from_int(radicand),
-    Integer.from_int(denominator),
-  )
+  (_, root) =
+    Surd.plus_or_minus(Integer.from_int(0), Integer.from_int(radicand), Integer.from_int(1))
+  Surd.of(Integer.from_int(multiple))
+    .mul(root)
+    .add(Surd.of(Integer.from_int(whole)))
+    .mul(Surd.fraction(Integer.from_int(1), Integer.from_int(denominator)))
 }
 
 fn nearest(number: Surd) -> Int? { number.rounded().to_int() }

@@ -1,0 +1,113 @@
+// A quantity that depends on the unknown gap, x.
+
+import big { Integer }
+import ./surd { Natural, Surd }
+
+// constant + linear * x + square * x²
+pub data Quadratic { constant: Integer, linear: Integer, square: Integer }
+
+pub spec fn Quadratic.value(self, x: Int) -> Int {
+  @constant.value() + @linear.value() * x + @square.value() * x * x
+}
+
+pub fn Quadratic.fixed(constant: Integer) -> Quadratic {
+  Quadratic { constant, linear: Integer.from_int(0), square: Integer.from_int(0) }
+}
+
+// Returns x + `constant`.
+pub fn Quadratic.unknown_plus(constant: Integer) -> Quadratic {
+  Quadratic { ..Quadratic.fixed(constant), linear: Integer.from_int(1) }
+}
+
+pub fn Quadratic.degree(self) -> Int {
+  if not @square.is_zero() { 2 } else if not @linear.is_zero() { 1 } else { 0 }
+}
+
+pub fn Quadratic.is_zero(self) -> Bool { @degree() == 0 and @constant.is_zero() }
+
+pub fn Quadratic.add(self, other: Quadratic) -> Quadratic {
+  claim every x: Int { result.value(x) == @value(x) + other.value(x) }
+
+  Quadratic {
+    constant: @constant.add(other.constant),
+    linear: @linear.add(other.linear),
+    square: @square.add(other.square),
+  }
+}
+
+pub fn Quadratic.scaled(self, factor: Integer) -> Quadratic {
+  claim every x: Int { result.value(x) == @value(x) * factor.value() }
+
+  Quadratic {
+    constant: @constant.mul(factor),
+    linear: @linear.mul(factor),
+    square: @square.mul(factor),
+  }
+}
+
+pub fn Quadratic.sub(self, other: Quadratic) -> Quadratic {
+  @add(other.scaled(Integer.from_int(-1)))
+}
+
+pub fn Quadratic.mul(self, other: Quadratic) -> Quadratic {
+  require @degree() + other.degree() <= 2
+  claim every x: Int { result.value(x) == @value(x) * other.value(x) }
+
+  if @degree() == 0 { return other.scaled(@constant) }
+  if other.degree() == 0 { return @scaled(other.constant) }
+  Quadratic {
+    constant: @constant.mul(other.constant),
+    linear: @constant.mul(other.linear).add(@linear.mul(other.constant)),
+    square: @linear.mul(other.linear),
+  }
+}
+
+pub fn Quadratic.at(self, x: Surd) -> Surd {
+  Surd.of(@square).mul(x).add(Surd.of(@linear)).mul(x).add(Surd.of(@constant))
+}
+
+// Put x = (a + b√r) / d into the quadratic, and multiply by d². Both the whole part and the
+// multiple of √r have to be 0.
+pub spec fn Quadratic.is_zero_at(self, x: Surd) -> Bool {
+  (a, b, r, d) = (x.whole.value(), x.multiple.value(), x.radicand.value(), x.denominator.value())
+  @square.value() * (a * a + b * b * r) + @linear.value() * a * d + @constant.value() * d * d == 0
+    and @square.value() * 2 * a * b + @linear.value() * b * d == 0
+}
+
+pub spec fn Quadratic.root_count(self) -> Int {
+  (a, b, c) = (@square.value(), @linear.value(), @constant.value())
+  if a != 0 { 1 + (b * b - 4 * a * c).sign() } else if b != 0 { 1 } else { 0 }
+}
+
+// Returns each x at which this is 0, lowest first.
+pub fn Quadratic.roots(self) -> List<Surd> {
+  require not @is_zero()
+  claim result.size == @root_count()
+  claim every root in result { @is_zero_at(root) }
+  claim if result.size == 2 { result[0].differs_from(result[1]) }
+
+  if @degree() == 0 { return [] }
+  if @degree() == 1 { return [Surd.fraction(@constant.neg(), @linear)] }
+
+  discriminant =
+    Natural.of(@linear.mul(@linear).sub(@square.mul(@constant).mul_int(4))) else return []
+
+  // The usual formula, (-b ± √discriminant) / 2a, with its signs turned so that 2a is positive.
+  whole = if @square.negative { @linear } else { @linear.neg() }
+  denominator = @square.abs().mul_int(2)
+  (low, high) = Surd.plus_or_minus(whole, discriminant, denominator)
+  proof formula_gives_root(self, whole.value(), discriminant.value(), low)
+  proof formula_gives_root(self, whole.value(), discriminant.value(), high)
+  if discriminant.is_zero() { [low] } else { [low, high] }
+}
+
+proof fn formula_gives_root(curve: Quadratic, whole: Int, discriminant: Int, x: Surd) {
+  spec a = curve.square.value()
+  spec b = curve.linear.value()
+
+  require discriminant == b * b - 4 * a * curve.constant.value()
+  require whole == if a < 0 { b } else { -b }
+  require x.is_plus_or_minus(whole, discriminant, 2 * a.abs())
+
+  claim curve.is_zero_at(x)
+}
