@@ -88,6 +88,45 @@ pub fn Rail.as_positions(self) -> Layout {
   Layout { object: @object, steps: @mounts.map(mount => mount.as_step()) }
 }
 
+// The mounts from `first` up to, but not including, `end`. These move together as an unknown gap
+// opens.
+pub data Slide { first: Size, end: Size } where first < end
+
+// The slide starts after the unknown gap, and ends at the next part that's held by an @ position.
+pub fn Slide.of(layout: Layout) -> Slide? {
+  claim (result is none) == layout.steps.all(step => step.spacing is not :unknown)
+  claim if result is some(slide) { slide.end <= layout.steps.size }
+
+  first = try layout.steps.find_where(step => step.spacing is :unknown)
+  after = layout.steps[first + 1..]
+  followers = after.find_where(step => step.spacing is :mark(_)) else after.size
+  Slide { first, end: first + 1 + followers }
+}
+
+pub fn Slide.has(self, at: Int) -> Bool { @first <= at < @end }
+
+// Returns how far the slide can move before it touches a held part, or none if nothing stops it.
+pub fn Rail.room(self, slide: Slide) -> Distance? {
+  if slide.end < @mounts.size { some(@gap_before(slide.end)) } else { none }
+}
+
+pub fn Rail.moved(self, slide: Slide, distance: Distance) -> Rail {
+  proved require if @room(slide) is some(room) { distance.value() <= room.value() }
+
+  var mounts = List<Mount>()
+  for at, mount in @mounts {
+    invariant every done, placed in mounts {
+      placed.position.value()
+        == @mounts[done].position.value() + if slide.has(done) { distance.value() } else { 0 }
+    }
+
+    position = if slide.has(at) { mount.position.add(distance) } else { mount.position }
+    mounts.push(Mount { part: mount.part, position })
+  }
+
+  Rail { object: @object, mounts }
+}
+
 // Converting gaps to rail positions and back always succeeds, and gives the same layout.
 pub proof fn gaps_come_back(layout: Layout) {
   require layout.steps.all(step => step.spacing is :gap(_))

@@ -22,3 +22,18 @@ test "whole-millimeter gaps come back from rail positions unchanged" (first: u64
 
   expect gaps(positions(line)) == line
 }
+
+fn slide(line: Str) -> Slide? { Slide.of(shorthand.parse(line)) }
+
+expect slide("O 150 L+100 300 S") is none
+expect slide("O 150 L+100 ? A12 20 S") == Slide { first: 1, end: 3 }
+expect slide("O L+50@10 ? L+100 20 A12 L+50@400 30 S") == Slide { first: 1, end: 3 }
+
+test "a slide moves as one, as far as the next held part" {
+  closed = rail("O 10 A9 ? L+100 20 A12 L+50@400 30 S")
+  moving = Slide { first: 1, end: 3 }
+  room = closed.room(moving) else panic("a held lens is in the way")
+  expect length.text(room) == "370"
+  expect closed.moved(moving, room).as_gaps().text() == "O 10 A9 370 L+100 20 A12 0 L+50 30 S"
+  expect closed.room(Slide { first: 4, end: 5 }) is none
+}
