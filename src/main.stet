@@ -6,7 +6,7 @@ import ./rail { Rail }
 import ./report
 import ./shorthand
 
-// Rewrites a line of thin lenses, such as 'O 150 L+100 80 A12 220 S', as positions along the rail.
+// Locates each image in a line of thin lenses, such as 'O 150 L+100 80 A12 220 S'.
 data Options {
   layout: Words,  // the line, best put in quotes
 }

@@ -1,7 +1,95 @@
 // Words what's known about a layout.
 
-import ./rail { Rail }
+import big { Integer }
+import unicode
+import ./layout { Object }
+import ./length
+import ./optics { Finite, Image, Kind, Station }
+import ./rail { Mount, Rail }
+import ./ray { Ray }
+import ./surd { Surd }
+
+const significant_digits = 3
+
+// A tiny image is given more decimal places than usual, so that it isn't shown as having no size.
+fn size_text(size: Surd) -> Text {
+  inverse = Surd.of(Integer.from_int(1)).div(size.abs()) else panic("an image has a size")
+  decimals = max(length.places, inverse.rounded().decimal().size + significant_digits - 1)
+  units = size.mul(Surd.of(Integer.from_int(10).pow(decimals))).rounded()
+  length.decimal_text(units, decimals)
+}
+
+fn height_text(object_height: length.Length, magnification: Surd) -> Text {
+  millimeters = Surd.fraction(object_height, Integer.from_int(10).pow(length.places))
+  size_text(millimeters.mul(magnification.abs()))
+}
+
+table kind_text(kind: Kind) -> Str {
+  :real        => "real"
+  :virtual     => "virtual"
+  :on_lens     => "on the lens"
+  :intercepted => "virtual object for the next lens"
+}
+
+fn finite_cells(image: Finite, object: Object) -> List<Text> {
+  var cells: List<Text> = [
+    length.text(image.position.rounded()),
+    length.signed_text(image.distance.rounded()),
+    size_text(image.magnification),
+  ]
+
+  if object.height is some(height) { cells.push(height_text(height, image.magnification)) }
+  way_up = if image.magnification.sign() < 0 { "inverted" } else { "upright" }
+  cells + ["{way_up}, {kind_text(image.kind)}"]
+}
+
+fn image_row(lens: Mount, image: Image, object: Object) -> List<Text> {
+  name: List<Text> = [lens.as_step().text()]
+  match image {
+    :finite(finite) => name + finite_cells(finite, object)
+    :at_infinity => name + ["infinity"]
+  }
+}
+
+fn image_table(stations: [Station], object: Object) -> Text {
+  images = optics.images(stations)
+  if images.is_empty() { return "There's no lens, so there's no image.\n" }
+
+  var heading: List<Text> = ["Lens", "Image at", "From lens", "Magnification"]
+  if object.height is not none { heading.push("Height") }
+  alignments = List.filled_by(heading.size, at => if at == 0 { unicode.Align.left } else { :right })
+  heading.push("Kind")
+
+  var rows: List<List<Text>> = [heading]
+  for (lens, image) in images { rows.push(image_row(lens, image, object)) }
+  unicode.format_table(rows, alignments)
+}
+
+fn stations_of(mounts: [Mount], rays: [Ray], gap: Surd) -> List<Station> {
+  List.filled_by(mounts.size, at => Station { mount: mounts[at], ray: rays[at].at(gap) })
+}
+
+// With no lens, the light comes straight from the object.
+fn screen_line(screen: Station, has_lens: Bool) -> Text {
+  distance = screen.ray.distance_to_axis()
+    else return "The screen is out of focus: the last image is at infinity.\n"
+  if distance.sign() == 0 { return "The screen is in focus.\n" }
+
+  shown = distance.rounded()
+  if shown.is_zero() { return "The screen is in focus, to the nearest 0.001 mm.\n" }
+
+  side = if shown.negative { "before" } else { "beyond" }
+  source = if has_lens { "the last image" } else { "the object" }
+  "The screen is out of focus: {source} is {length.text(shown.abs())} mm {side} it.\n"
+}
 
 pub fn describe(rail: Rail) -> Text {
-  "Gaps: {rail.as_gaps().text()}\nRail: {rail.as_positions().text()}\n"
+  stations = stations_of(rail.mounts, ray.follow(rail, none), Surd.of(Integer.from_int(0)))
+  var text = "Gaps: {rail.as_gaps().text()}\nRail: {rail.as_positions().text()}\n\n"
+  text.add("{image_table(stations, rail.object)}\n")
+  if stations.last() is some(last) and last.mount.part is :screen {
+    text.add(screen_line(last, stations.any(station => station.mount.part is :lens(_))))
+  }
+
+  text
 }

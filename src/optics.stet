@@ -1,0 +1,59 @@
+// What the traced ray shows once every gap is known.
+
+import big { Integer }
+import ./rail { Mount }
+import ./ray { Crossing }
+import ./surd { Surd }
+
+// A part, and the ray as it leaves it.
+pub data Station { mount: Mount, ray: Crossing }
+
+pub type Kind =
+  | real
+  | virtual
+  | on_lens
+  | intercepted  // It would be real, but the light reaches another lens first.
+
+// The distance is from the lens, and the magnification is from the object, through every lens so
+// far. That's negative if the image is inverted.
+pub data Finite { position: Surd, distance: Surd, magnification: Surd, kind: Kind }
+
+pub type Image = finite(Finite) | at_infinity
+
+fn image_kind(distance: Surd, position: Surd, next_lens: Crossing?) -> Kind {
+  match distance.sign() {
+    -1 => :virtual
+    0 => :on_lens
+    else => {
+      is_past_next = next_lens is some(next) and position.sub(next.position).sign() > 0
+      if is_past_next { :intercepted } else { :real }
+    }
+  }
+}
+
+fn image_after(lens: Crossing, next_lens: Crossing?) -> Image {
+  claim (result is :at_infinity) == (lens.slope.excess(0) == 0)
+
+  distance = lens.distance_to_axis() else return :at_infinity
+  position = lens.position.add(distance)
+
+  // An image's height times the ray's slope there is the same for every image, and for the object.
+  magnification = Surd.of(Integer.from_int(1)).div(lens.slope) else panic("the ray isn't parallel")
+  :finite(Finite {
+    position,
+    distance,
+    magnification,
+    kind: image_kind(distance, position, next_lens),
+  })
+}
+
+// Returns each lens, with the image that it forms.
+pub fn images(stations: [Station]) -> List<(Mount, Image)> {
+  lenses = stations.filter(station => station.mount.part is :lens(_))
+  var found = List<(Mount, Image)>()
+  for at, lens in lenses {
+    found.push((lens.mount, image_after(lens.ray, lenses.get(at + 1)?.ray)))
+  }
+
+  found
+}

@@ -1,0 +1,42 @@
+import ./shorthand
+
+fn report(line: Str) -> Text { describe(Rail.of(shorthand.parse(line))) }
+
+// The report's row for a lens, with one space between its cells.
+fn row(line: Str, lens: Str) -> Text {
+  text = report(line)
+  found = text.lines().first_where(each_line => each_line.starts_with(lens)) else return "no row"
+  found.words().list().join(" ")
+}
+
+expect report("O20 150 L+100 400 L+100 50 L-75 100 S") == """
+  Gaps: O20 150 L+100 400 L+100 50 L-75 100 S
+  Rail: O20@0 L+100@150 L+100@550 L-75@600 S@700
+
+  Lens       Image at  From lens  Magnification  Height  Kind
+  L+100@150       450       +300             -2      40  inverted, real
+  L+100@550  infinity
+  L-75@600        525        -75           -1.5      30  inverted, virtual
+
+  The screen is out of focus: the last image is 175 mm before it.
+
+  """
+
+expect row("O 50 L+100", "L+") == "L+100@50 -50 -100 2 upright, virtual"
+expect row("O 0 L+100", "L+") == "L+100@0 0 0 1 upright, on the lens"
+expect row("O 130 L+100", "L+") == "L+100@130 563.333 +433.333 -3.333 inverted, real"
+expect row("O 150 L+100 300 L+50", "L+100") == "L+100@150 450 +300 -2 inverted, real"
+
+expect row("O 150 L+100 299 L+50", "L+100")
+  == "L+100@150 450 +300 -2 inverted, virtual object for the next lens"
+
+// Floats would miss this infinity, since 0.1 + 0.2 isn't 0.3 in them.
+expect row("O 0.1 A5 0.2 L+0.3", "L+") == "L+0.3@0.3 infinity"
+expect row("O 100.001 L+100", "L+") == "L+100@100.001 10000200.001 +10000100 -100000 inverted, real"
+expect row("O2 300010 L+10", "L+") == "L+10@300010 300020 +10 -0.0000333 0.0000667 inverted, real"
+
+expect report("O 150 L+100 300 S").ends_with("The screen is in focus.\n")
+expect report("O 130 L+100 433.333 S").ends_with("in focus, to the nearest 0.001 mm.\n")
+expect report("O 150 L+100 299.999 S").ends_with("the last image is 0.001 mm beyond it.\n")
+expect report("O 100 L+100 50 S").ends_with("out of focus: the last image is at infinity.\n")
+expect report("O 100 S").ends_with("out of focus: the object is 100 mm before it.\n")
