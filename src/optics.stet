@@ -57,3 +57,25 @@ pub fn images(stations: [Station]) -> List<(Mount, Image)> {
 
   found
 }
+
+// Returns the opening that passes the narrowest cone of light from the foot of the object, or all
+// of them if there's a tie. That's the one that the ray fills the most. An opening at the object or
+// at an image passes every cone, so it's never a stop.
+pub fn aperture_stops(stations: [Station]) -> List<Mount> {
+  var stops = List<Mount>(), fullest = Surd.of(Integer.from_int(0))
+  for station in stations {
+    :opening(diameter) = station.mount.part else continue
+    if station.ray.height.sign() == 0 { continue }
+
+    filled = station.ray.height.abs().mul(Surd.fraction(Integer.from_int(1), diameter))
+    order = filled.sub(fullest).sign()
+    if order > 0 {
+      stops.clear()
+      fullest = filled
+    }
+
+    if order >= 0 { stops.push(station.mount) }
+  }
+
+  stops
+}

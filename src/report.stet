@@ -69,6 +69,15 @@ fn stations_of(mounts: [Mount], rays: [Ray], gap: Surd) -> List<Station> {
   List.filled_by(mounts.size, at => Station { mount: mounts[at], ray: rays[at].at(gap) })
 }
 
+fn stop_line(stations: [Station]) -> Text {
+  names = optics.aperture_stops(stations).map(stop => stop.as_step().text())
+  match names.size {
+    0 => "No opening limits the light.\n"
+    1 => "{names[0]} limits the light.\n"
+    else => "{names.join(" and ")} limit the light equally.\n"
+  }
+}
+
 // With no lens, the light comes straight from the object.
 fn screen_line(screen: Station, has_lens: Bool) -> Text {
   distance = screen.ray.distance_to_axis()
@@ -86,7 +95,7 @@ fn screen_line(screen: Station, has_lens: Bool) -> Text {
 pub fn describe(rail: Rail) -> Text {
   stations = stations_of(rail.mounts, ray.follow(rail, none), Surd.of(Integer.from_int(0)))
   var text = "Gaps: {rail.as_gaps().text()}\nRail: {rail.as_positions().text()}\n\n"
-  text.add("{image_table(stations, rail.object)}\n")
+  text.add("{image_table(stations, rail.object)}\n{stop_line(stations)}")
   if stations.last() is some(last) and last.mount.part is :screen {
     text.add(screen_line(last, stations.any(station => station.mount.part is :lens(_))))
   }

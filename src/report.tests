@@ -18,6 +18,7 @@ expect report("O20 150 L+100 400 L+100 50 L-75 100 S") == """
   L+100@550  infinity
   L-75@600        525        -75           -1.5      30  inverted, virtual
 
+  No opening limits the light.
   The screen is out of focus: the last image is 175 mm before it.
 
   """
@@ -40,3 +41,19 @@ expect report("O 130 L+100 433.333 S").ends_with("in focus, to the nearest 0.001
 expect report("O 150 L+100 299.999 S").ends_with("the last image is 0.001 mm beyond it.\n")
 expect report("O 100 L+100 50 S").ends_with("out of focus: the last image is at infinity.\n")
 expect report("O 100 S").ends_with("out of focus: the object is 100 mm before it.\n")
+
+fn stop(line: Str) -> Text {
+  text = report(line)
+  text.lines().first_where(each_line => each_line.contains("limit")) else "no line"
+}
+
+expect stop("O 150 L+100 80 A12 220 S") == "A12@230 limits the light."
+expect stop("O 100 A10 100 A20") == "A10@100 and A20@200 limit the light equally."
+expect stop("O 100 A10 100 A20.001") == "A10@100 limits the light."
+
+// The smallest opening isn't the stop if the beam is narrow there.
+expect stop("O 150 L+100 0 A30 280 A5") == "A30@150 limits the light."
+
+// Past an image, the ray is on the other side of the axis.
+expect stop("O 150 L+100 0 A30 700 A30") == "A30@850 limits the light."
+expect stop("O 0 A1 150 L+100 300 A1") == "No opening limits the light."
