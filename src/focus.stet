@@ -1,6 +1,6 @@
 // Solves for the unknown gap that brings the screen into focus.
 
-import ./length { Distance }
+import ./length { Distance, Length }
 import ./quadratic { Quadratic }
 import ./surd { Surd }
 
@@ -43,4 +43,19 @@ pub fn solve(blur: Quadratic, room: Distance?) -> Focus {
 
   gaps = roots.filter(root => fits(root, room))
   if gaps.is_empty() { :no_fit } else { :gaps(gaps) }
+}
+
+// Rounds a solved gap to the micrometer, which is how it's shown.
+pub fn shown(gap: Surd, room: Distance?) -> Length {
+  proved require is_possible(gap, room)
+  claim result.value() >= 0
+  claim if room is some(most) { result.value() <= most.value() }
+
+  rounded = gap.rounded()
+  proof surd.excess_falls(gap, rounded.value() + 1, 0)
+  if room is some(most) {
+    proof surd.excess_falls(gap, most.value(), rounded.value() - 1)
+  }
+
+  rounded
 }

@@ -2,11 +2,21 @@ import cli
 import io
 import system
 import ./length
-import ./rail { Rail }
-import ./report
+import ./report { Report }
 import ./shorthand
 
-// Locates each image in a line of thin lenses, such as 'O 150 L+100 80 A12 220 S'.
+// Locates the images in a line of thin lenses, such as 'O 150 L+100 80 A12 ? S', finds the opening
+// that limits the light, and solves for one unknown gap. Lengths are in millimeters.
+//
+//   O, O20   the object, which comes first, and its height if you like
+//   150      a gap
+//   ?        the gap to solve for
+//   L+100    a lens and its focal length (L-50 diverges)
+//   A12      an opening and its diameter
+//   S        the screen, which comes last
+//   S@450    any part, held at a rail position in place of a gap
+//
+// 'O ? L+100 S@450' slides a lens between a fixed object and screen, and has two answers.
 data Options {
   layout: Words,  // the line, best put in quotes
 }
@@ -26,15 +36,13 @@ fn main() -> u8 {
     })
   }
 
-  placed = Rail.of(layout) catch e {
+  found = Report.of(layout) catch e {
     return refuse(
       "'{e.step.text()}' is out of order: the line before it reaches {length.text(e.earliest)}"
     )
   }
 
-  io.write_stdout(report.describe(placed)) catch e {
-    return io.report(3, "bench: output was lost: {e}")
-  }
+  io.write_stdout(found.text) catch e { return io.report(3, "bench: output was lost: {e}") }
 
-  0
+  if found.has_no_answer { 1 } else { 0 }
 }

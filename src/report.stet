@@ -2,10 +2,11 @@
 
 import big { Integer }
 import unicode
-import ./layout { Object }
+import ./focus
+import ./layout { Layout, Object }
 import ./length
 import ./optics { Finite, Image, Kind, Station }
-import ./rail { Mount, Rail }
+import ./rail { Mount, Rail, Slide }
 import ./ray { Ray }
 import ./surd { Surd }
 
@@ -92,8 +93,9 @@ fn screen_line(screen: Station, has_lens: Bool) -> Text {
   "The screen is out of focus: {source} is {length.text(shown.abs())} mm {side} it.\n"
 }
 
-pub fn describe(rail: Rail) -> Text {
-  stations = stations_of(rail.mounts, ray.follow(rail, none), Surd.of(Integer.from_int(0)))
+// The rail may have been rounded, but what's said of the light comes from the exact `gap`.
+fn describe(rail: Rail, rays: [Ray], gap: Surd) -> Text {
+  stations = stations_of(rail.mounts, rays, gap)
   var text = "Gaps: {rail.as_gaps().text()}\nRail: {rail.as_positions().text()}\n\n"
   text.add("{image_table(stations, rail.object)}\n{stop_line(stations)}")
   if stations.last() is some(last) and last.mount.part is :screen {
@@ -101,4 +103,67 @@ pub fn describe(rail: Rail) -> Text {
   }
 
   text
+}
+
+fn describe_answers(closed: Rail, slide: Slide, rays: [Ray], gaps: [Surd]) -> Text {
+  proved require every gap in gaps { focus.is_possible(gap, closed.room(slide)) }
+
+  count = if gaps.size == 1 { "One gap brings" } else { "Two gaps bring" }
+  var text = "{count} the screen into focus.\n"
+  for gap in gaps {
+    shown = focus.shown(gap, closed.room(slide))
+    rounding = if gap.compare(shown) == 0 { "" } else { " (rounded)" }
+    text.add("\n? = {length.text(shown)} mm{rounding}\n")
+    text.add(describe(closed.moved(slide, shown), rays, gap))
+  }
+
+  text
+}
+
+// Says what's true however long the unknown gap is, which often shows why it has no answer.
+fn describe_before(slide: Slide, closed: Rail, rays: [Ray]) -> Text {
+  stations = stations_of(closed.mounts[..slide.first], rays, no_gap())
+  var text = ""
+  if stations.any(station => station.mount.part is :lens(_)) {
+    text.add("\nBefore the unknown gap:\n{image_table(stations, closed.object)}")
+  }
+
+  if not closed.mounts[slide.first..].any(mount => mount.part is :opening(_)) {
+    text.add("\n{stop_line(stations)}")
+  }
+
+  text
+}
+
+fn no_gap() -> Surd { Surd.of(Integer.from_int(0)) }
+
+pub data Report { text: Text, has_no_answer: Bool = false }
+
+// A layout with an unknown gap has to end in a screen.
+pub fn Report.of(layout: Layout) -> Report {
+  rail = Rail.of(layout)
+  slide = Slide.of(layout)
+    else return Report { text: describe(rail, ray.follow(rail, none), no_gap()) }
+
+  rays = ray.follow(rail, slide)
+  on_screen = rays.last() else panic("an unknown gap has a part after it")
+  room = rail.room(slide)
+  reason = match focus.solve(on_screen.height, room) {
+    :gaps(gaps) => return Report { text: describe_answers(rail, slide, rays, gaps) }
+    :every_gap => {
+      range = if room is some(most) { "from 0 to {length.text(most)} mm" } else { "of 0 or more" }
+      example = "For example, ? = 0 mm\n{describe(rail, rays, no_gap())}"
+      return Report { text: "Every gap {range} brings the screen into focus.\n\n{example}" }
+    }
+    :no_fit => match room {
+      some(most) => ": it would have to be negative, or more than {length.text(most)} mm"
+      none => ": it would have to be negative"
+    }
+    :impossible => ""
+  }
+
+  Report {
+    text: "No gap brings the screen into focus{reason}.\n{describe_before(slide, rail, rays)}",
+    has_no_answer: true,
+  }
 }

@@ -1,6 +1,6 @@
 import ./shorthand
 
-fn report(line: Str) -> Text { describe(Rail.of(shorthand.parse(line))) }
+fn report(line: Str) -> Text { Report.of(shorthand.parse(line)).text }
 
 // The report's row for a lens, with one space between its cells.
 fn row(line: Str, lens: Str) -> Text {
@@ -57,3 +57,54 @@ expect stop("O 150 L+100 0 A30 280 A5") == "A30@150 limits the light."
 // Past an image, the ray is on the other side of the axis.
 expect stop("O 150 L+100 0 A30 700 A30") == "A30@850 limits the light."
 expect stop("O 0 A1 150 L+100 300 A1") == "No opening limits the light."
+
+expect report("O5 ? L+100 0 A20 S@500") == """
+  Two gaps bring the screen into focus.
+
+  ? = 138.197 mm (rounded)
+  Gaps: O5 138.197 L+100 0 A20 361.803 S
+  Rail: O5@0 L+100@138.197 A20@138.197 S@500
+
+  Lens           Image at  From lens  Magnification  Height  Kind
+  L+100@138.197       500   +361.803         -2.618   13.09  inverted, real
+
+  A20@138.197 limits the light.
+  The screen is in focus.
+
+  ? = 361.803 mm (rounded)
+  Gaps: O5 361.803 L+100 0 A20 138.197 S
+  Rail: O5@0 L+100@361.803 A20@361.803 S@500
+
+  Lens           Image at  From lens  Magnification  Height  Kind
+  L+100@361.803       500   +138.197         -0.382    1.91  inverted, real
+
+  A20@361.803 limits the light.
+  The screen is in focus.
+
+  """
+
+expect report("O 100 L+100 80 A12 ? S") == """
+  No gap brings the screen into focus.
+
+  Before the unknown gap:
+  Lens       Image at  From lens  Magnification  Kind
+  L+100@100  infinity
+
+  A12@180 limits the light.
+
+  """
+
+expect report("O 50 L+100 ? S")
+  .starts_with("No gap brings the screen into focus: it would have to be negative.\n")
+
+expect report("O ? L+100 A12@100 S@450")
+  == "No gap brings the screen into focus: it would have to be negative, or more than 100 mm.\n"
+
+expect report("O 100 L+100 ? L+50 50 S").starts_with(
+  "Every gap of 0 or more brings the screen into focus.\n\nFor example, ? = 0 mm\nGaps: O 100 L+100 0 L+50"
+)
+
+expect report("O 100 L+100 ? A9 L+50@300 50 S").starts_with("Every gap from 0 to 200 mm brings")
+
+// The gap is irrational, and the second lens's image is still exactly at infinity.
+expect row("O ? L+100 L+50@550 100 L+80 80 S", "L+50") == "L+50@550 infinity"

@@ -151,7 +151,7 @@ pub spec fn Surd.excess(self, n: Int) -> Int {
     + signed_square(@multiple.value()) * @radicand.value()
 }
 
-proof fn excess_falls(number: Surd, low: Int, high: Int) {
+pub proof fn excess_falls(number: Surd, low: Int, high: Int) {
   claim if low < high { number.excess(low) > number.excess(high) }
 
   whole = number.whole.value()
@@ -199,28 +199,12 @@ fn Surd.floor(self) -> Integer {
 
 // Returns the nearest whole number, and rounds a half away from 0.
 pub fn Surd.rounded(self) -> Integer {
-  // It never rounds past a whole number, so it keeps any whole limits that the number is within.
-  claim every limit: Int {
-    if @excess(limit) >= 0 { result.value() >= limit }
-  }
-
-  claim every limit: Int {
-    if @excess(limit) <= 0 { result.value() <= limit }
-  }
+  // It's less than 1 from the number, so it never rounds past a whole number.
+  claim @excess(result.value() - 1) > 0 and @excess(result.value() + 1) < 0
 
   below = @floor()
-  prove every limit: Int {
-    if limit > below.value() { @excess(limit) < 0 }
-  } by {
-    excess_falls(self, below.value() + 1, limit)
-  }
-
-  prove every limit: Int {
-    if limit < below.value() { @excess(limit) > 0 }
-  } by {
-    excess_falls(self, limit, below.value())
-  }
-
+  proof excess_falls(self, below.value() - 1, below.value())
+  proof excess_falls(self, below.value() + 1, below.value() + 2)
   if @compare(below) == 0 { return below }
 
   doubled = Surd { ..self, whole: @whole.mul_int(2), multiple: @multiple.mul_int(2) }
