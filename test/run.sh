@@ -1,0 +1,40 @@
+#!/bin/sh
+# Runs the built program, for what a simulated run can't show.
+set -eu
+
+expect_exit() {
+  expected=$1
+  shift
+  code=0
+  "$@" > out 2> err || code=$?
+  [ "$code" = "$expected" ] || { echo "expected exit code $expected, but got $code: $(cat err)"; exit 1; }
+}
+
+expect_line() {
+  grep -qxF -- "$1" out || { echo "expected the line '$1' in: $(head -c 2000 out)"; exit 1; }
+}
+
+repeat() { awk -v count="$1" -v text="$2" 'BEGIN { while (count--) printf "%s", text }'; }
+
+expect_exit 0 "$PROGRAM" 'O 150 L+100 80 A12 ? S'
+expect_line '? = 220 mm'
+expect_line 'Rail: O@0 L+100@150 A12@230 S@450'
+
+# The printed rail line gives the gaps back.
+expect_exit 0 "$PROGRAM" "$(sed -n 's/^Rail: //p' out)"
+expect_line 'Gaps: O 150 L+100 80 A12 220 S'
+
+expect_exit 1 "$PROGRAM" 'O 50 L+100 ? S'
+expect_exit 2 "$PROGRAM" "$(printf 'O 150 \377 S')"
+[ ! -c /dev/full ] || expect_exit 3 sh -c '"$PROGRAM" "O 150 S" > /dev/full'
+
+# A length may be far more than 64 bits.
+zeros=$(repeat 5000 0)
+expect_exit 0 "$PROGRAM" "O 3$zeros L+2$zeros ? S"
+expect_line "? = 6$zeros mm"
+
+# No error builds up over 300 relay lenses, each of which repeats the object 400 mm further on.
+expect_exit 0 "$PROGRAM" "O $(repeat 300 '200 L+100 200 A5 ') ? L+100 S@120500"
+expect_line '? = 138.197 mm (rounded)'
+expect_line '? = 361.803 mm (rounded)'
+expect_line 'No opening limits the light.'
