@@ -15,3 +15,17 @@
 5. The opening that's named is the one that really cuts off the light first, even if it isn't the smallest.
 6. Converting my whole-millimeter gaps to rail positions and back gives me the same layout.
 7. A line that I mistyped is refused with the reason, and nothing is guessed.
+
+## Other rules that a user would notice
+
+- Letters may be lower case, and a focal length with no sign is positive.
+- A length with a nonzero fourth decimal place is refused, and not rounded. Nothing limits how large one is.
+- Rail positions count from the object unless it has its own, as in `O@50`. A part's can't be negative, though an image's can.
+- Results are rounded to 0.001, with halves going away from 0. A magnification or a height gets more places if it needs them for three significant digits.
+- A solved gap that had to be rounded is marked "(rounded)". The images are for the exact gap, so typing the rounded line back in may leave the screen slightly out of focus.
+- A magnification is from the object, through every lens so far. A height is always positive, and the row says which way up the image is.
+- An image at infinity has no size, and the lenses after it are traced as usual.
+- An image that the light would only reach after the next lens is called a "virtual object for the next lens", and one that's exactly at its own lens is "on the lens". Openings and the screen don't change an image's kind.
+- Lenses and the screen are taken to be wide enough never to limit the light. Nor does an opening that's exactly at the object or at an image. Openings that tie are all named.
+- If every gap is in focus, as when the light crosses it in parallel, the report says so and shows a gap of 0 as an example.
+- If no gap is, the report still has the images formed before the `?`, and names the limiting opening if none comes after it.
