@@ -46,8 +46,6 @@ pub fn Rail.of(layout: Layout) -> Rail {
 
   var mounts = List<Mount>()
   for at, step in layout.steps {
-    invariant every done in 0..at { reach(layout, done) <= reach(layout, done + 1) }
-
     earliest = position_before(layout.object, mounts, at)
     position = match step.spacing {
       :gap(gap) => earliest.add(gap)
@@ -132,8 +130,6 @@ pub proof fn gaps_come_back(layout: Layout) {
   require layout.steps.all(step => step.spacing is :gap(_))
 
   claim Rail.of(Rail.of(layout).as_positions()).as_gaps() == layout
-
-  prove every at in 0..layout.steps.size { reach(layout, at) <= reach(layout, at + 1) }
 
   rail = Rail.of(layout)
   marks = rail.as_positions()

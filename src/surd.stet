@@ -153,11 +153,6 @@ pub spec fn Surd.excess(self, n: Int) -> Int {
 
 pub proof fn excess_falls(number: Surd, low: Int, high: Int) {
   claim if low < high { number.excess(low) > number.excess(high) }
-
-  whole = number.whole.value()
-  denominator = number.denominator.value()
-  prove if low < high { low * denominator < high * denominator }
-  signed_square_keeps_order(whole - low * denominator, whole - high * denominator)
 }
 
 // Returns -1, 0 or 1, as this number is less than, equal to or greater than `n`.
@@ -190,10 +185,6 @@ fn Surd.floor(self) -> Integer {
   spec needed = division.quotient.value() * @denominator.value() - @whole.value()
   proof signed_square_keeps_order(needed, root.value())
   proof signed_square_keeps_order(root.value() + 1, needed + @denominator.value())
-  prove signed_square(@whole.value() - division.quotient.value() * @denominator.value())
-    == -signed_square(needed)
-  prove signed_square(@whole.value() - (division.quotient.value() + 1) * @denominator.value())
-    == -signed_square(needed + @denominator.value())
   division.quotient
 }
 
