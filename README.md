@@ -45,7 +45,7 @@ The arithmetic is exact, square roots included, and numbers are only rounded to 
 
 **Proved:**
 - A solved gap is never negative, before or after rounding, and never moves one part past another.
-- The solver's answers are exactly those roots of the focus equation that fit on the rail, so neither of two is dropped. Setting up that equation from the line is only tested.
+- The solver's answers are exactly those roots of the focus equation that fit on the rail, so neither of two is dropped. Getting that equation, and the room on the rail, from the line is only tested.
 - Converting gaps to rail positions and back gives the same layout. Reading and printing the line's text are only tested.
 - Each single step of the traced ray is right: it goes straight across a gap, and obeys the thin-lens equation at a lens.
 

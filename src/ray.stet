@@ -41,6 +41,13 @@ fn Ray.refract(edit self, focal_length: FocalLength) {
       == (old @height).value(x) * @height.value(x)
   }
 
+  // That equation says nothing of a ray through the lens's center, which isn't bent.
+  claim every x: Int {
+    if @height.value(x) == 0 {
+      @slope.value(x) * (old @scale).value() == (old @slope).value(x) * @scale.value()
+    }
+  }
+
   @slope = @slope.scaled(focal_length).sub(@height)
   @height = @height.scaled(focal_length)
   @scale = @scale.mul(focal_length)
