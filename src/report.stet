@@ -15,7 +15,9 @@ const significant_digits = 3
 // A tiny image is given more decimal places than usual, so that it isn't shown as having no size.
 fn size_text(size: Surd) -> Text {
   inverse = Surd.of(Integer.from_int(1)).div(size.abs()) else panic("an image has a size")
-  decimals = max(length.places, inverse.rounded().decimal().size + significant_digits - 1)
+
+  // The size's first digit is as many places after the point as its inverse has digits before it.
+  decimals = max(length.places, inverse.floor().decimal().size + significant_digits - 1)
   units = size.mul(Surd.of(Integer.from_int(10).pow(decimals))).rounded()
   length.decimal_text(units, decimals)
 }

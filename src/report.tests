@@ -37,6 +37,27 @@ expect row("O 0.1 A5 0.2 L+0.3", "L+") == "L+0.3@0.3 infinity"
 expect row("O 100.001 L+100", "L+") == "L+100@100.001 10000200.001 +10000100 -100000 inverted, real"
 expect row("O2 300010 L+10", "L+") == "L+10@300010 300020 +10 -0.0000333 0.0000667 inverted, real"
 
+// A size has three places, and more only if three significant digits need them.
+fn size(numerator: Int, denominator: Int) -> Text {
+  size_text(Surd.fraction(Integer.from_int(numerator), Integer.from_int(denominator)))
+}
+
+test size {
+  123_456, 1000     => "123.456"
+  12_345, 10_000    => "1.235"
+  -1005, 10_000     => "-0.101"
+  1004, 10_000      => "0.1"
+  1, 10             => "0.1"
+  9994, 100_000     => "0.0999"
+  9995, 100_000     => "0.1"
+  1004, 100_000     => "0.01"
+  1005, 100_000     => "0.0101"
+  -9994, 10_000_000 => "-0.000999"
+}
+
+expect row("O 530 L+50", "L+") == "L+50@530 585.208 +55.208 -0.104 inverted, real"
+expect row("O0.1 530 L+50", "L+") == "L+50@530 585.208 +55.208 -0.104 0.0104 inverted, real"
+
 expect report("O 150 L+100 300 S").ends_with("The screen is in focus.\n")
 expect report("O 130 L+100 433.333 S").ends_with("in focus, to the nearest 0.001 mm.\n")
 expect report("O 150 L+100 299.999 S").ends_with("the last image is 0.001 mm beyond it.\n")

@@ -176,7 +176,7 @@ fn root_floor(multiple: Integer, radicand: Natural) -> Integer {
   if root.mul(root).compare(square) == 0 { root.neg() } else { root.neg().sub_int(1) }
 }
 
-fn Surd.floor(self) -> Integer {
+pub fn Surd.floor(self) -> Integer {
   claim @excess(result.value()) >= 0 and @excess(result.value() + 1) < 0
 
   root = root_floor(@multiple, @radicand)
