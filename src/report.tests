@@ -1,5 +1,6 @@
 import ./shorthand
-import ./textbook { Fraction, Lens, fraction }
+import ./textbook { Lens }
+import ./textbook_number { Number, number }
 
 fn report(line: Str) -> Text { Report.of(shorthand.parse(line)).text }
 
@@ -156,21 +157,21 @@ fn lenses_of(pieces: [Piece]) -> List<Lens> {
   var lenses = List<Lens>()
   for at, piece in pieces {
     :lens(strength) = piece.glass else continue
-    position = fraction(position_of(pieces, at))
-    lenses.push(Lens { position, focal_length: fraction(strength * 25) })
+    position = number(position_of(pieces, at))
+    lenses.push(Lens { position, focal_length: number(strength * 25) })
   }
 
   lenses
 }
 
-fn printed_number(word: Str) -> Fraction {
+fn printed_number(word: Str) -> Number {
   (whole, decimals) = word.cut('.')
   digits = decimals else ""
-  fraction("{whole}{digits}".to_int() else panic("not a number"), Int(10).pow(digits.size))
+  number("{whole}{digits}".to_int() else panic("not a number"), Int(10).pow(digits.size))
 }
 
-fn is_printed(word: Str, exact: Fraction) -> Bool {
-  printed_number(word).minus(exact).abs().minus(fraction(1, 2000)).sign() <= 0
+fn is_printed(word: Str, exact: Number) -> Bool {
+  printed_number(word).minus(exact).abs().minus(number(1, 2000)).sign() <= 0
 }
 
 test "each printed image is where the textbook puts it" (pieces: Pieces) {
@@ -183,7 +184,7 @@ test "each printed image is where the textbook puts it" (pieces: Pieces) {
   expect rows.size == lenses.size
   for at, lens in lenses {
     cells = rows[at].words().list()
-    match textbook.image_through(fraction(0), lenses[..at + 1]) {
+    match textbook.image_through(number(0), lenses[..at + 1]) {
       :infinity(_) => expect cells[1..] == ["infinity"]
       :at(position, height) => {
         distance = position.minus(lens.position)
@@ -201,12 +202,12 @@ test "each printed image is where the textbook puts it" (pieces: Pieces) {
 test "the stop is the opening that looks smallest from the object" (pieces: Pieces) {
   if pieces.is_empty() { return }
 
-  var sizes = List<(Text, Fraction)>()
+  var sizes = List<(Text, Number)>()
   for at, piece in pieces {
     :opening(width) = piece.glass else continue
     position = position_of(pieces, at)
-    size = textbook.apparent_size(fraction(position), fraction(width), lenses_of(pieces[..at]))
-      else continue
+    size =
+      textbook.apparent_size(number(position), number(width), lenses_of(pieces[..at])) else continue
     sizes.push(("{piece.name()}@{position}", size))
   }
 
@@ -239,24 +240,22 @@ fn Puzzle.line(self) -> Text {
   line
 }
 
-fn Puzzle.error_at(self, gap: Fraction) -> Int? {
-  var positions = List<Fraction>()
+fn Puzzle.error_at(self, gap: Number) -> Int? {
+  var positions = List<Number>()
   for at in 0..@pieces.size {
-    shift = if at < @first { fraction(0) } else if at < @end { gap } else { fraction(@slack) }
-    positions.push(fraction(position_of(@pieces, at)).plus(shift))
+    shift = if at < @first { number(0) } else if at < @end { gap } else { number(@slack) }
+    positions.push(number(position_of(@pieces, at)).plus(shift))
   }
 
   var lenses = List<Lens>()
   for at, piece in @pieces {
     if piece.glass is :lens(strength) {
-      lenses.push(Lens { position: positions[at], focal_length: fraction(strength * 25) })
+      lenses.push(Lens { position: positions[at], focal_length: number(strength * 25) })
     }
   }
 
   textbook.focus_error(lenses, positions[positions.size - 1])
 }
-
-fn is_below(low: Fraction, high: Fraction) -> Bool { low.minus(high).sign() < 0 }
 
 fn expect_textbook_answers(puzzle: Puzzle) {
   text = report(puzzle.line())
@@ -268,23 +267,23 @@ fn expect_textbook_answers(puzzle: Puzzle) {
   // Each answer fits, and the focus is within its rounding.
   for answer in answers {
     expect answer.sign() >= 0
-    if room is some(most) { expect not is_below(fraction(most), answer) }
-    below = puzzle.error_at(answer.minus(fraction(1, 1999)))
-    above = puzzle.error_at(answer.plus(fraction(1, 1999)))
+    if room is some(most) { expect not number(most).is_below(answer) }
+    below = puzzle.error_at(answer.minus(number(1, 1999)))
+    above = puzzle.error_at(answer.plus(number(1, 1999)))
     expect puzzle.error_at(answer) == 0 or (below is some(a) and above is some(b) and a * b < 0)
   }
 
   // Slide along the rail, and expect an answer wherever the focus is met or passed.
-  var previous: (Fraction, Int)? = none
+  var previous: (Number, Int)? = none
   for millimeters in 0..=(room else 600) by 25 {
-    gap = fraction(millimeters)
+    gap = number(millimeters)
     error = puzzle.error_at(gap)
     is_answer =
       text.starts_with("Every gap") or answers.any(answer => answer.minus(gap).sign() == 0)
     expect is_answer == (error == 0)
     sign = error else continue
     if previous is some((start, start_sign)) and start_sign * sign < 0 {
-      expect answers.any(answer => is_below(start, answer) and is_below(answer, gap))
+      expect answers.any(answer => start.is_below(answer) and answer.is_below(gap))
     }
 
     previous = (gap, sign)
