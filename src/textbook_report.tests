@@ -1,0 +1,134 @@
+// The whole report that a bench should get, by README.md and NOTES.md, worked out with the textbook
+// model. A table's cells have one space between them.
+
+import ./textbook { Lens }
+import ./textbook_number { Number, number }
+
+pub type Part = lens(Number) | opening(Number) | screen
+
+pub data Placed { part: Part, position: Number }
+pub data Bench { height: Number?, origin: Number, parts: List<Placed> }
+
+fn signed(length: Number) -> Text {
+  if length.rounded().sign() > 0 { "+{length.printed()}" } else { length.printed() }
+}
+
+fn size(exact: Number) -> Text {
+  var places = 3, units = exact.abs().times(number(1000))
+  while units.is_below(number(100)) {
+    units = units.times(number(10))
+    places += 1
+  }
+
+  exact.printed(places)
+}
+
+pub fn Part.name(self) -> Text {
+  match self {
+    :lens(focal_length) => "L{signed(focal_length)}"
+    :opening(diameter) => "A{diameter.printed()}"
+    :screen => "S"
+  }
+}
+
+pub fn Placed.name(self) -> Text { "{@part.name()}@{@position.printed()}" }
+
+fn Bench.object_name(self) -> Text { "O{@height.map(height => height.printed()) else ""}" }
+
+pub fn Bench.start(self) -> Text {
+  if @origin.sign() == 0 { @object_name() } else { "{@object_name()}@{@origin.printed()}" }
+}
+
+pub fn Bench.gap_before(self, at: Size) -> Number {
+  @parts[at].position.minus(if at == 0 { @origin } else { @parts[at - 1].position })
+}
+
+// The lenses among the first `count` parts, with positions counted from the object.
+fn Bench.lenses(self, count: Size) -> List<Lens> {
+  @parts[..count].filter_map(placed => {
+    :lens(focal_length) = placed.part else return none
+    Lens { position: placed.position.minus(@origin), focal_length }
+  })
+}
+
+fn Bench.image_after(self, count: Size) -> textbook.Image {
+  textbook.image_through(number(0), @lenses(count))
+}
+
+fn Bench.image_row(self, at: Size) -> Text {
+  lens = @parts[at]
+  :at(from_object, magnification) = @image_after(at + 1) else return "{lens.name()} infinity"
+
+  position = @origin.plus(from_object)
+  next_lens = @parts[at + 1..].first_where(placed => placed.part is :lens(_))
+  kind = if position.is_below(lens.position) {
+    "virtual"
+  } else if position.is_same(lens.position) {
+    "on the lens"
+  } else if next_lens is some(next) and next.position.is_below(position) {
+    "virtual object for the next lens"
+  } else {
+    "real"
+  }
+
+  var row = "{lens.name()} {position.printed()} {signed(position.minus(lens.position))}"
+  row.add(" {size(magnification)}")
+  if @height is some(height) { row.add(" {size(height.times(magnification).abs())}") }
+  "{row} {if magnification.sign() < 0 { "inverted" } else { "upright" }}, {kind}"
+}
+
+fn Bench.image_table(self, count: Size) -> Text {
+  if @lenses(count).is_empty() { return "There's no lens, so there's no image.\n" }
+
+  height = if @height is none { "" } else { " Height" }
+  var text = "Lens Image at From lens Magnification{height} Kind\n"
+  for at in 0..count {
+    if @parts[at].part is :lens(_) { text.add("{@image_row(at)}\n") }
+  }
+
+  text
+}
+
+// The stop is the opening that looks smallest from the object.
+fn Bench.stop_line(self) -> Text {
+  var sizes = List<(Text, Number)>()
+  for at, placed in @parts {
+    :opening(diameter) = placed.part else continue
+    looks =
+      textbook.apparent_size(placed.position.minus(@origin), diameter, @lenses(at)) else continue
+    sizes.push((placed.name(), looks))
+  }
+
+  names = sizes
+    .filter(((_, looks)) => not sizes.any(((_, other)) => other.is_below(looks)))
+    .map(((name, _)) => name)
+  match names {
+    [] => "No opening limits the light.\n"
+    [name] => "{name} limits the light.\n"
+    else => "{names.join(" and ")} limit the light equally.\n"
+  }
+}
+
+fn Bench.screen_line(self) -> Text {
+  screen = @parts.first_where(placed => placed.part is :screen) else return ""
+  :at(from_object, _) = @image_after(@parts.size)
+    else return "The screen is out of focus: the last image is at infinity.\n"
+
+  miss = @origin.plus(from_object).minus(screen.position)
+  if miss.sign() == 0 { return "The screen is in focus.\n" }
+  if miss.rounded().sign() == 0 { return "The screen is in focus, to the nearest 0.001 mm.\n" }
+
+  source = if @lenses(@parts.size).is_empty() { "the object" } else { "the last image" }
+  side = if miss.sign() < 0 { "before" } else { "beyond" }
+  "The screen is out of focus: {source} is {miss.abs().printed()} mm {side} it.\n"
+}
+
+pub fn Bench.report(self) -> Text {
+  var gaps = @start(), rail = "{@object_name()}@{@origin.printed()}"
+  for at, placed in @parts {
+    gaps.add(" {@gap_before(at).printed()} {placed.part.name()}")
+    rail.add(" {placed.name()}")
+  }
+
+  "Gaps: {gaps}\nRail: {rail}\n\n{@image_table(@parts.size)}\n{@stop_line()}{@screen_line()}"
+}
