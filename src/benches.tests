@@ -3,7 +3,7 @@
 import ./report { Report }
 import ./shorthand
 import ./textbook_number { Number, number }
-import ./textbook_report { Bench, Placed }
+import ./textbook_report { Bench, Placed, Puzzle }
 
 // A bench's lengths are small multiples of one unit, so that ties and infinities are common.
 table Unit   | micrometers: Int {
@@ -14,6 +14,7 @@ table Unit   | micrometers: Int {
 }
 
 type Steps = Int where 0 <= it <= 12
+type Throw = Int where 0 <= it <= 40
 type Strength = Int where -3 <= it <= 5 and it != 0
 type Width = Int where 1 <= it <= 4
 type Micrometers = Int where 1 <= it <= 999_999
@@ -27,7 +28,7 @@ type Plan {
   height: Micrometers? = none,
   origin: Micrometers? = none,
   pieces: Pieces,
-  screen: Steps,
+  screen: Throw,
   is_screen_held: Bool = false,
   // This is added to one gap, to give near misses and numbers that aren't round.
   extra: (Steps, Micrometers)? = none,
@@ -37,16 +38,22 @@ fn millimeters(micrometers: Int) -> Number { number(micrometers, 1000) }
 
 fn Plan.units(self, count: Int) -> Number { millimeters(@unit.micrometers).times(number(count)) }
 
-fn Plan.bench(self) -> Bench {
+fn Plan.gap_before(self, at: Size) -> Number {
+  gap = @units(@pieces.get(at)?.steps else @screen)
+  if @extra is some((place, micrometers)) and place % (@pieces.size + 1) == at {
+    return gap.plus(millimeters(micrometers))
+  }
+
+  gap
+}
+
+// The gap before part `unknown`, if there is one, is 0.
+fn Plan.bench(self, unknown: Size? = none) -> Bench {
   origin = millimeters(@origin else 0)
   var parts = List<Placed>(), position = origin
   for at in 0..=@pieces.size {
     piece = @pieces.get(at)
-    position = position.plus(@units(piece?.steps else @screen))
-    if @extra is some((place, micrometers)) and place % (@pieces.size + 1) == at {
-      position = position.plus(millimeters(micrometers))
-    }
-
+    if unknown != at { position = position.plus(@gap_before(at)) }
     part: textbook_report.Part = match piece?.glass {
       some(:lens(strength)) => :lens(@units(strength))
       some(:opening(width)) => :opening(millimeters(width * 1250))
@@ -61,11 +68,13 @@ fn Plan.bench(self) -> Bench {
 
 fn Plan.is_held(self, at: Size) -> Bool { @pieces.get(at)?.is_held else @is_screen_held }
 
-fn Plan.line(self, bench: Bench) -> Text {
+fn Plan.line(self, bench: Bench, unknown: Size? = none) -> Text {
   var line = bench.start()
   for at, placed in bench.parts {
     line.add(
-      if @is_held(at) {
+      if unknown == at {
+        " ? {placed.part.name()}"
+      } else if @is_held(at) {
         " {placed.name()}"
       } else {
         " {bench.gap_before(at).printed()} {placed.part.name()}"
@@ -91,4 +100,43 @@ test "a line with no unknown gap gets the textbook's report" (plan: Plan, has_sc
   var bench = plan.bench()
   if not has_screen and not plan.pieces.is_empty() { _ = bench.parts.pop() }
   expect_report(plan.line(bench), bench.report())
+}
+
+fn Plan.expect_solved(self, unknown: Size) {
+  closed = @bench(unknown)
+  var end = unknown + 1
+  while end < closed.parts.size and not @is_held(end) { end += 1 }
+
+  line = @line(closed, unknown)
+  match Puzzle { closed, first: unknown, end }.report() {
+    some(expected) => expect_report(line, expected)
+    none => expect Report.of(shorthand.parse(line)).has_no_answer
+  }
+}
+
+test "a line gets the textbook's report, whichever of its gaps is unknown" (plan: Plan) {
+  for unknown in 0..=plan.pieces.size { plan.expect_solved(unknown) }
+}
+
+// Few of those have two answers, but most of these do, and nearly all have a square root in them.
+test "lenses that slide toward a far screen get the textbook's report" (plan: Plan, width: Width) {
+  slider = Piece { steps: 0, glass: :lens(width) }
+  followers =
+    plan.pieces.first_items(3).map(piece => Piece { steps: piece.steps % 3, glass: piece.glass })
+  Plan { ..plan, pieces: [slider] + followers, screen: 40, is_screen_held: true }.expect_solved(0)
+}
+
+// With these, the light is often parallel, and an opening is often at an image or in a tie.
+test "every small bench gets the textbook's report" {
+  glasses: [Glass] = [:lens(2), :lens(-2), :opening(1)]
+  (first, second, third) = (each(glasses), each(glasses), each(glasses))
+  held = each(1..=4)
+  pieces = [
+    Piece { steps: each(2, 4), glass: first },
+    Piece { steps: 2, glass: second, is_held: held == 1 },
+    Piece { steps: 4, glass: third, is_held: held == 2 },
+  ]
+
+  plan = Plan { pieces, screen: each(2, 12), is_screen_held: held == 3 }
+  for unknown in 0..=3 { plan.expect_solved(unknown) }
 }

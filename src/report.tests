@@ -106,6 +106,10 @@ expect report("O5 ? L+100 0 A20 S@500") == """
 
   """
 
+// The second answer's magnification is a positive fraction minus a larger root.
+expect row("O ? L+100 50 L+50 S@500", "L+100@419")
+  == "L+100@419.034 550.379 +131.345 -0.313 inverted, virtual object for the next lens"
+
 expect report("O 100 L+100 80 A12 ? S") == """
   No gap brings the screen into focus.
 

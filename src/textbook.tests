@@ -47,3 +47,12 @@ pub fn focus_error(lenses: [Lens], screen: Number) -> Int? {
   :at(position, height) = image_through(number(0), lenses) else return none
   screen.minus(position).sign() * height.sign()
 }
+
+// Returns how wide the patch of light on the screen is, for a cone of a fixed angle at the object.
+// It's negative once the cone has turned over.
+pub fn blur(lenses: [Lens], screen: Number) -> Number {
+  match image_through(number(0), lenses) {
+    :at(position, height) => screen.minus(position).over(height)
+    :infinity(angle) => number(-1).over(angle)
+  }
+}

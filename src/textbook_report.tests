@@ -123,12 +123,88 @@ fn Bench.screen_line(self) -> Text {
   "The screen is out of focus: {source} is {miss.abs().printed()} mm {side} it.\n"
 }
 
-pub fn Bench.report(self) -> Text {
+fn Bench.layout_lines(self) -> Text {
   var gaps = @start(), rail = "{@object_name()}@{@origin.printed()}"
   for at, placed in @parts {
     gaps.add(" {@gap_before(at).printed()} {placed.part.name()}")
     rail.add(" {placed.name()}")
   }
 
-  "Gaps: {gaps}\nRail: {rail}\n\n{@image_table(@parts.size)}\n{@stop_line()}{@screen_line()}"
+  "Gaps: {gaps}\nRail: {rail}\n"
+}
+
+fn Bench.light_lines(self) -> Text {
+  "{@image_table(@parts.size)}\n{@stop_line()}{@screen_line()}"
+}
+
+pub fn Bench.report(self) -> Text { "{@layout_lines()}\n{@light_lines()}" }
+
+// The gap before part `first` is unknown, and is 0 in `closed`. The parts from there slide, up to
+// but not including `end`. The last part is the screen.
+pub data Puzzle { closed: Bench, first: Size, end: Size }
+
+fn Puzzle.at(self, gap: Number) -> Bench {
+  var bench = @closed
+  for at in @first..@end {
+    bench.parts[at].position = bench.parts[at].position.plus(gap)
+  }
+
+  bench
+}
+
+fn Puzzle.room(self) -> Number? {
+  if @end < @closed.parts.size { some(@closed.gap_before(@end)) } else { none }
+}
+
+fn Puzzle.blur(self, gap: Number) -> Number {
+  bench = @at(gap)
+  screen = bench.parts[bench.parts.size - 1].position.minus(bench.origin)
+  textbook.blur(bench.lenses(bench.parts.size), screen)
+}
+
+// Fits ax² + bx + c to the blur at three gaps, and solves that. Returns none if it's always 0.
+fn Puzzle.gaps_in_focus(self) -> List<Number>? {
+  (before, c, after) = (@blur(number(-1)), @blur(number(0)), @blur(number(1)))
+  a = after.plus(before).over(number(2)).minus(c)
+  b = after.minus(before).over(number(2))
+  expect @blur(number(7)).is_same(a.times(number(49)).plus(b.times(number(7))).plus(c))
+
+  if a.sign() == 0 {
+    if b.sign() != 0 { return [c.neg().over(b)] }
+    return if c.sign() == 0 { none } else { some([]) }
+  }
+
+  middle = b.over(a.times(number(-2)))
+  square = middle.times(middle).minus(c.over(a))
+  match square.sign() {
+    -1 => []
+    0 => [middle]
+    else => [middle.minus(square.square_root()), middle.plus(square.square_root())]
+  }
+}
+
+fn Puzzle.fits(self, gap: Number) -> Bool {
+  bench = @at(gap)
+  every at in 0..bench.parts.size { bench.gap_before(at).sign() >= 0 }
+}
+
+fn Puzzle.answer(self, gap: Number) -> Text {
+  expect @blur(gap).sign() == 0
+  rounding = if gap.is_same(gap.rounded()) { "" } else { " (rounded)" }
+  layout = @at(gap.rounded()).layout_lines()
+  "? = {gap.printed()} mm{rounding}\n{layout}\n{@at(gap).light_lines()}"
+}
+
+// Returns none if no gap brings the screen into focus.
+pub fn Puzzle.report(self) -> Text? {
+  gaps = @gaps_in_focus() else {
+    range = if @room() is some(most) { "from 0 to {most.printed()} mm" } else { "of 0 or more" }
+    return "Every gap {range} brings the screen into focus.\n\nFor example, {@answer(number(0))}"
+  }
+
+  match gaps.filter(gap => @fits(gap)).map(gap => @answer(gap)) {
+    [only] => "One gap brings the screen into focus.\n\n{only}"
+    [short, long] => "Two gaps bring the screen into focus.\n\n{short}\n{long}"
+    else => none
+  }
 }
