@@ -107,11 +107,7 @@ fn Plan.expect_solved(self, unknown: Size) {
   var end = unknown + 1
   while end < closed.parts.size and not @is_held(end) { end += 1 }
 
-  line = @line(closed, unknown)
-  match Puzzle { closed, first: unknown, end }.report() {
-    some(expected) => expect_report(line, expected)
-    none => expect Report.of(shorthand.parse(line)).has_no_answer
-  }
+  expect_report(@line(closed, unknown), Puzzle { closed, first: unknown, end }.report())
 }
 
 test "a line gets the textbook's report, whichever of its gaps is unknown" (plan: Plan) {

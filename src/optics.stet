@@ -20,18 +20,18 @@ pub data Finite { position: Surd, distance: Surd, magnification: Surd, kind: Kin
 
 pub type Image = finite(Finite) | at_infinity
 
-fn image_kind(distance: Surd, position: Surd, next_lens: Crossing?) -> Kind {
+fn image_kind(distance: Surd, position: Surd, next_lens: Surd?) -> Kind {
   match distance.sign() {
     -1 => :virtual
     0 => :on_lens
     else => {
-      is_past_next = next_lens is some(next) and position.sub(next.position).sign() > 0
+      is_past_next = next_lens is some(next) and position.sub(next).sign() > 0
       if is_past_next { :intercepted } else { :real }
     }
   }
 }
 
-fn image_after(lens: Crossing, next_lens: Crossing?) -> Image {
+fn image_after(lens: Crossing, next_lens: Surd?) -> Image {
   claim (result is :at_infinity) == (lens.slope.excess(0) == 0)
 
   distance = lens.distance_to_axis() else return :at_infinity
@@ -47,12 +47,14 @@ fn image_after(lens: Crossing, next_lens: Crossing?) -> Image {
   })
 }
 
-// Returns each lens, with the image that it forms.
-pub fn images(stations: [Station]) -> List<(Mount, Image)> {
+// Returns each lens, with the image that it forms. `further_lens` is the position of the first lens
+// beyond these stations.
+pub fn images(stations: [Station], further_lens: Surd?) -> List<(Mount, Image)> {
   lenses = stations.filter(station => station.mount.part is :lens(_))
   var found = List<(Mount, Image)>()
   for at, lens in lenses {
-    found.push((lens.mount, image_after(lens.ray, lenses.get(at + 1)?.ray)))
+    next_lens = lenses.get(at + 1)?.ray.position else further_lens
+    found.push((lens.mount, image_after(lens.ray, next_lens)))
   }
 
   found

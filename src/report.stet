@@ -54,8 +54,8 @@ fn image_row(lens: Mount, image: Image, object: Object) -> List<Text> {
   }
 }
 
-fn image_table(stations: [Station], object: Object) -> Text {
-  images = optics.images(stations)
+fn image_table(stations: [Station], object: Object, further_lens: Surd? = none) -> Text {
+  images = optics.images(stations, further_lens)
   if images.is_empty() { return "There's no lens, so there's no image.\n" }
 
   var heading: List<Text> = ["Lens", "Image at", "From lens", "Magnification"]
@@ -122,12 +122,20 @@ fn describe_answers(closed: Rail, slide: Slide, rays: [Ray], gaps: [Surd]) -> Te
   text
 }
 
+// Returns how far along the rail the first lens after the unknown gap can be, if there's a limit.
+fn farthest_next_lens(slide: Slide, closed: Rail) -> Surd? {
+  widest = closed.moved(slide, try closed.room(slide))
+  lens = try widest.mounts[slide.first..].first_where(mount => mount.part is :lens(_))
+  Surd.of(lens.position)
+}
+
 // Says what's true however long the unknown gap is, which often shows why it has no answer.
 fn describe_before(slide: Slide, closed: Rail, rays: [Ray]) -> Text {
   stations = stations_of(closed.mounts[..slide.first], rays, no_gap())
   var text = ""
   if stations.any(station => station.mount.part is :lens(_)) {
-    text.add("\nBefore the unknown gap:\n{image_table(stations, closed.object)}")
+    images = image_table(stations, closed.object, farthest_next_lens(slide, closed))
+    text.add("\nBefore the unknown gap:\n{images}")
   }
 
   if not closed.mounts[slide.first..].any(mount => mount.part is :opening(_)) {

@@ -121,6 +121,18 @@ expect report("O 100 L+100 80 A12 ? S") == """
 
   """
 
+// An opening after the unknown gap may or may not be the stop, so nothing is said.
+expect stop(each("O 150 L+100 ? A12 S@460", "O 150 L+100 0 A1 ? A12 S@460")) == "no line"
+
+// The light can't reach the first image unless the next lens can be at 450 or beyond.
+expect row(
+  each("O 150 L+100 ? A5 L+50@449.999 10 S", "O 150 L+100 ? L-500 A5@449.999 0 S"),
+  "L+100",
+) == "L+100@150 450 +300 -2 inverted, virtual object for the next lens"
+
+expect row(each("O 150 L+100 ? A5 L+50@450 10 S", "O 150 L+100 ? L+50 50 S"), "L+100")
+  == "L+100@150 450 +300 -2 inverted, real"
+
 expect report("O 50 L+100 ? S")
   .starts_with("No gap brings the screen into focus: it would have to be negative.\n")
 

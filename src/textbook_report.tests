@@ -195,8 +195,25 @@ fn Puzzle.answer(self, gap: Number) -> Text {
   "? = {gap.printed()} mm{rounding}\n{layout}\n{@at(gap).light_lines()}"
 }
 
-// Returns none if no gap brings the screen into focus.
-pub fn Puzzle.report(self) -> Text? {
+// Says only what the unknown gap can't change. So the next lens is put as far off as it can be,
+// which is past any image of these benches if nothing holds it back.
+fn Puzzle.no_answer(self, would_focus: Bool) -> Text {
+  too_long = @room().map(most => ", or more than {most.printed()} mm") else ""
+  reason = if would_focus { ": it would have to be negative{too_long}" } else { "" }
+  var text = "No gap brings the screen into focus{reason}.\n"
+
+  widest = @at(@room() else number(Int.max_value()).times(number(Int.max_value())))
+  if not widest.lenses(@first).is_empty() {
+    text.add("\nBefore the unknown gap:\n{widest.image_table(@first)}")
+  }
+
+  last_opening = widest.parts.find_last_where(placed => placed.part is :opening(_))
+  if (last_opening else -1) < @first { text.add("\n{widest.stop_line()}") }
+
+  text
+}
+
+pub fn Puzzle.report(self) -> Text {
   gaps = @gaps_in_focus() else {
     range = if @room() is some(most) { "from 0 to {most.printed()} mm" } else { "of 0 or more" }
     return "Every gap {range} brings the screen into focus.\n\nFor example, {@answer(number(0))}"
@@ -205,6 +222,6 @@ pub fn Puzzle.report(self) -> Text? {
   match gaps.filter(gap => @fits(gap)).map(gap => @answer(gap)) {
     [only] => "One gap brings the screen into focus.\n\n{only}"
     [short, long] => "Two gaps bring the screen into focus.\n\n{short}\n{long}"
-    else => none
+    else => @no_answer(not gaps.is_empty())
   }
 }
