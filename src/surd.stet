@@ -2,6 +2,7 @@
 // rounding would decide whether an image is at infinity, or whether a gap of 0 is negative.
 
 import big { Integer }
+import ./exact { Exact, signed_square, signed_square_keeps_order }
 
 pub type Natural = Integer where not it.negative
 pub type Positive = Integer where not it.negative and not it.is_zero()
@@ -13,6 +14,15 @@ pub type Surd {
   pub readonly multiple: Integer,
   pub readonly radicand: Natural,
   pub readonly denominator: Positive,
+}
+
+pub spec fn Surd.value(self) -> Exact {
+  Exact {
+    whole: @whole.value(),
+    multiple: @multiple.value(),
+    radicand: @radicand.value(),
+    denominator: @denominator.value(),
+  }
 }
 
 // Rounds down. The library's root isn't proved, so it's checked here.
@@ -31,6 +41,7 @@ fn square_root(square: Natural) -> Natural {
 
 pub fn Surd.fraction(numerator: Integer, denominator: Integer) -> Surd {
   require not denominator.is_zero()
+  claim result.value() == exact.fraction(numerator.value(), denominator.value())
 
   zero = Integer.from_int(0)
   from_parts(numerator, zero, zero, denominator)
@@ -88,14 +99,20 @@ fn shared_radicand(a: Surd, b: Surd) -> Natural {
 }
 
 pub fn Surd.neg(self) -> Surd {
+  claim result.value() == @value().neg()
+
   Surd { ..self, whole: @whole.neg(), multiple: @multiple.neg() }
 }
 
 pub fn Surd.abs(self) -> Surd {
+  claim result.value() == @value().abs()
+
   if @sign() < 0 { @neg() } else { self }
 }
 
 pub fn Surd.add(self, other: Surd) -> Surd {
+  claim result.value() == @value().plus(other.value())
+
   Surd {
     whole: @whole.mul(other.denominator).add(other.whole.mul(@denominator)),
     multiple: @multiple.mul(other.denominator).add(other.multiple.mul(@denominator)),
@@ -104,9 +121,16 @@ pub fn Surd.add(self, other: Surd) -> Surd {
   }
 }
 
-pub fn Surd.sub(self, other: Surd) -> Surd { @add(other.neg()) }
+pub fn Surd.sub(self, other: Surd) -> Surd {
+  claim result.value() == @value().plus(other.value().neg())
+  claim result.value().plus(other.value()).is_same(@value())
+
+  @add(other.neg())
+}
 
 pub fn Surd.mul(self, other: Surd) -> Surd {
+  claim result.value() == @value().times(other.value())
+
   radicand = shared_radicand(self, other)
   Surd {
     whole: @whole.mul(other.whole).add(@multiple.mul(other.multiple).mul(radicand)),
@@ -118,12 +142,18 @@ pub fn Surd.mul(self, other: Surd) -> Surd {
 
 // Returns none if `other` is 0.
 pub fn Surd.div(self, other: Surd) -> Surd? {
+  claim (result is none) == (other.value().sign() == 0)
+  claim if result is some(ratio) { ratio.value().times(other.value()).is_same(@value()) }
+
   if other.sign() == 0 { return none }
 
   // 1 / (a + b√r) is (a - b√r) / (a² - b²r).
   Surd { whole, multiple, radicand, denominator } = other
   norm = whole.mul(whole).sub(multiple.mul(multiple).mul(radicand))
-  @mul(from_parts(whole.mul(denominator), multiple.neg().mul(denominator), radicand, norm))
+  inverse = from_parts(whole.mul(denominator), multiple.neg().mul(denominator), radicand, norm)
+  quotient = @mul(inverse)
+  proof exact.conjugate_divides(@value(), other.value(), inverse.value())
+  quotient
 }
 
 // Whether two numbers with the same radicand have different values.
@@ -132,15 +162,6 @@ pub spec fn Surd.differs_from(self, other: Surd) -> Bool {
   @radicand.value() == other.radicand.value()
     and (@whole.value() * theirs != other.whole.value() * mine
       or (@radicand.value() > 0 and @multiple.value() * theirs != other.multiple.value() * mine))
-}
-
-// Unlike n², this keeps numbers in order, so it can clear a square root from a comparison.
-pub spec fn signed_square(n: Int) -> Int {
-  if n < 0 { -(n * n) } else { n * n }
-}
-
-proof fn signed_square_keeps_order(a: Int, b: Int) {
-  claim (a <= b) == (signed_square(a) <= signed_square(b))
 }
 
 // This has the same sign as the number minus `n`.
@@ -163,7 +184,11 @@ pub fn Surd.compare(self, n: Integer) -> Int {
   offset.mul(offset.abs()).add(@multiple.mul(@multiple.abs()).mul(@radicand)).sign()
 }
 
-pub fn Surd.sign(self) -> Int { @compare(Integer.from_int(0)) }
+pub fn Surd.sign(self) -> Int {
+  claim result == @value().sign()
+
+  @compare(Integer.from_int(0))
+}
 
 // Returns multiple * √radicand, rounded down.
 fn root_floor(multiple: Integer, radicand: Natural) -> Integer {

@@ -1,0 +1,101 @@
+// Numbers with a square root in them, as claims speak of them. None of this runs.
+
+part proofs/exact
+
+// The number (whole + multiple * √radicand) / denominator.
+pub spec data Exact { whole: Int, multiple: Int, radicand: Int, denominator: Int }
+  where radicand >= 0 and denominator > 0
+
+pub spec fn fraction(top: Int, bottom: Int) -> Exact {
+  require bottom != 0
+
+  Exact {
+    whole: if bottom < 0 { -top } else { top },
+    multiple: 0,
+    radicand: 0,
+    denominator: bottom.abs(),
+  }
+}
+
+pub spec fn whole(n: Int) -> Exact { fraction(n, 1) }
+
+// Numbers can only be combined or compared if they have the same root, or one has none.
+pub spec fn Exact.shares_root(self, other: Exact) -> Bool {
+  @multiple == 0 or other.multiple == 0 or @radicand == other.radicand
+}
+
+pub spec fn Exact.is_same(self, other: Exact) -> Bool {
+  @shares_root(other)
+    and @whole * other.denominator == other.whole * @denominator
+    and @multiple * other.denominator == other.multiple * @denominator
+}
+
+pub spec fn Exact.neg(self) -> Exact { Exact { ..self, whole: -@whole, multiple: -@multiple } }
+
+pub spec fn Exact.plus(self, other: Exact) -> Exact {
+  Exact {
+    whole: @whole * other.denominator + other.whole * @denominator,
+    multiple: @multiple * other.denominator + other.multiple * @denominator,
+    radicand: if @multiple == 0 { other.radicand } else { @radicand },
+    denominator: @denominator * other.denominator,
+  }
+}
+
+pub spec fn Exact.times(self, other: Exact) -> Exact {
+  Exact {
+    whole: @whole * other.whole + @multiple * other.multiple * @radicand,
+    multiple: @whole * other.multiple + @multiple * other.whole,
+    radicand: if @multiple == 0 { other.radicand } else { @radicand },
+    denominator: @denominator * other.denominator,
+  }
+}
+
+// Unlike n², this keeps numbers in order, so it can clear a square root from a comparison.
+pub spec fn signed_square(n: Int) -> Int {
+  if n < 0 { -(n * n) } else { n * n }
+}
+
+pub proof fn signed_square_keeps_order(a: Int, b: Int) {
+  claim (a <= b) == (signed_square(a) <= signed_square(b))
+}
+
+// This has the same sign as a + b√r.
+spec fn squared(a: Int, b: Int, r: Int) -> Int {
+  opaque
+
+  signed_square(a) + signed_square(b) * r
+}
+
+pub spec fn Exact.sign(self) -> Int { squared(@whole, @multiple, @radicand).sign() }
+
+pub spec fn Exact.abs(self) -> Exact {
+  if @sign() < 0 { @neg() } else { self }
+}
+
+// The arithmetic agrees with the order, which is defined without it.
+pub proof fn signs_follow_arithmetic(x: Exact, y: Exact) {
+  require x.shares_root(y), x.sign() >= 0, y.sign() >= 0
+
+  claim x.neg().sign() == -x.sign()
+  claim x.plus(y).sign() == max(x.sign(), y.sign())
+  claim x.times(y).sign() >= 0
+
+  r = if x.multiple == 0 { y.radicand } else { x.radicand }
+  root_is_unused(x.whole, x.multiple, x.radicand, r)
+  root_is_unused(y.whole, y.multiple, y.radicand, r)
+  negating_flips_sign(x.whole, x.multiple, x.radicand)
+  weighted_sum_sign(x.whole, x.multiple, y.denominator, y.whole, y.multiple, x.denominator, r)
+  product_is_not_negative(x.whole, x.multiple, y.whole, y.multiple, r)
+  prove x.multiple * y.multiple * x.radicand == x.multiple * y.multiple * r
+}
+
+// Multiplying by (a - b√r) / (a² - b²r) undoes multiplying by a + b√r.
+pub proof fn conjugate_divides(x: Exact, y: Exact, inverse: Exact) {
+  spec norm = y.whole * y.whole - y.multiple * y.multiple * y.radicand
+
+  require x.shares_root(y), inverse.radicand == y.radicand, inverse.denominator == norm.abs()
+  require inverse.whole == (if norm < 0 { -y.whole } else { y.whole }) * y.denominator
+  require inverse.multiple == (if norm < 0 { y.multiple } else { -y.multiple }) * y.denominator
+
+  claim x.times(inverse).times(y).is_same(x) by { cases norm < 0, x.multiple == 0, y.multiple == 0 }
+}
