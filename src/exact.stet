@@ -19,6 +19,10 @@ pub spec fn fraction(top: Int, bottom: Int) -> Exact {
 
 pub spec fn whole(n: Int) -> Exact { fraction(n, 1) }
 
+pub spec fn Exact.has_radicand(self, radicand: Int) -> Bool {
+  @multiple == 0 or @radicand == radicand
+}
+
 // Numbers can only be combined or compared if they have the same root, or one has none.
 pub spec fn Exact.shares_root(self, other: Exact) -> Bool {
   @multiple == 0 or other.multiple == 0 or @radicand == other.radicand
@@ -98,4 +102,9 @@ pub proof fn conjugate_divides(x: Exact, y: Exact, inverse: Exact) {
   require inverse.multiple == (if norm < 0 { y.multiple } else { -y.multiple }) * y.denominator
 
   claim x.times(inverse).times(y).is_same(x) by { cases norm < 0, x.multiple == 0, y.multiple == 0 }
+}
+
+pub proof fn unscaling_is_undone(x: Exact, scale: Int, target: Exact) {
+  require scale != 0, x.is_same(target)
+  claim x.times(fraction(1, scale)).times(whole(scale)).is_same(target) by { cases scale < 0 }
 }

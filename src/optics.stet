@@ -1,6 +1,7 @@
 // What the traced ray shows once every gap is known.
 
 import big { Integer }
+import ./exact
 import ./rail { Mount }
 import ./ray { Crossing }
 import ./surd { Surd }
@@ -31,7 +32,19 @@ fn image_kind(distance: Surd, position: Surd, next_lens: Surd?) -> Kind {
   }
 }
 
+// Whether the image is where the ray that leaves `lens` meets the axis, and is magnified by as much
+// as the ray's slope has been reduced.
+pub spec fn Image.is_formed_by(self, lens: Crossing) -> Bool {
+  slope = lens.slope.value()
+  :finite(image) = self else return slope.sign() == 0
+  slope.sign() != 0
+    and image.distance.value().times(slope).is_same(lens.height.value().neg())
+    and image.position.value() == lens.position.value().plus(image.distance.value())
+    and image.magnification.value().times(slope).is_same(exact.whole(1))
+}
+
 fn image_after(lens: Crossing, next_lens: Surd?) -> Image {
+  claim result.is_formed_by(lens)
   claim (result is :at_infinity) == (lens.slope.excess(0) == 0)
 
   distance = lens.distance_to_axis() else return :at_infinity
@@ -50,6 +63,12 @@ fn image_after(lens: Crossing, next_lens: Surd?) -> Image {
 // Returns each lens, with the image that it forms. `further_lens` is the position of the first lens
 // beyond these stations.
 pub fn images(stations: [Station], further_lens: Surd?) -> List<(Mount, Image)> {
+  spec formers = stations.filter(station => station.mount.part is :lens(_))
+  claim result.size == formers.size
+  claim every at, lens in formers {
+    result[at].0 == lens.mount and result[at].1.is_formed_by(lens.ray)
+  }
+
   lenses = stations.filter(station => station.mount.part is :lens(_))
   var found = List<(Mount, Image)>()
   for at, lens in lenses {

@@ -1,6 +1,7 @@
 // A quantity that depends on the unknown gap, x.
 
 import big { Integer }
+import ./exact { Exact }
 import ./surd { Natural, Surd }
 
 // constant + linear * x + square * x²
@@ -62,16 +63,38 @@ pub fn Quadratic.mul(self, other: Quadratic) -> Quadratic {
   }
 }
 
+// Put x = (a + b√r) / d into the quadratic, and multiply it out.
+pub spec fn Quadratic.exact_value(self, x: Exact) -> Exact {
+  (a, b, r, d) = (x.whole, x.multiple, x.radicand, x.denominator)
+  Exact {
+    whole: @square.value() * (a * a + b * b * r)
+      + @linear.value() * a * d
+      + @constant.value() * d * d,
+    multiple: @square.value() * 2 * a * b + @linear.value() * b * d,
+    radicand: r,
+    denominator: d * d,
+  }
+}
+
 pub fn Quadratic.at(self, x: Surd) -> Surd {
+  claim result.value().is_same(@exact_value(x.value()))
+  claim result.value().has_radicand(x.radicand.value())
+
+  proof nesting_gives_value(self, x.value())
   Surd.of(@square).mul(x).add(Surd.of(@linear)).mul(x).add(Surd.of(@constant))
 }
 
-// Put x = (a + b√r) / d into the quadratic, and multiply by d². Both the whole part and the
-// multiple of √r have to be 0.
+proof fn nesting_gives_value(curve: Quadratic, x: Exact) {
+  spec inner = exact.whole(curve.square.value()).times(x).plus(exact.whole(curve.linear.value()))
+
+  claim inner.times(x).plus(exact.whole(curve.constant.value())).is_same(curve.exact_value(x))
+
+  cases curve.square.value() * x.multiple == 0
+}
+
 pub spec fn Quadratic.is_zero_at(self, x: Surd) -> Bool {
-  (a, b, r, d) = (x.whole.value(), x.multiple.value(), x.radicand.value(), x.denominator.value())
-  @square.value() * (a * a + b * b * r) + @linear.value() * a * d + @constant.value() * d * d == 0
-    and @square.value() * 2 * a * b + @linear.value() * b * d == 0
+  value = @exact_value(x.value())
+  value.whole == 0 and value.multiple == 0
 }
 
 pub spec fn Quadratic.root_count(self) -> Int {

@@ -3,6 +3,7 @@
 // magnification, and every other ray from that point is a multiple of it.
 
 import big { Integer }
+import ./exact
 import ./layout { FocalLength }
 import ./quadratic { Quadratic }
 import ./rail { Rail, Slide }
@@ -79,13 +80,23 @@ pub fn follow(rail: Rail, slide: Slide?) -> List<Ray> {
   rays
 }
 
+// Whether `crossing` is this ray at the exact gap, with its true height and slope.
+pub spec fn Ray.gives(self, gap: Surd, crossing: Crossing) -> Bool {
+  scale = exact.whole(@scale.value())
+  crossing.position.value().is_same(@position.exact_value(gap.value()))
+    and crossing.height.value().times(scale).is_same(@height.exact_value(gap.value()))
+    and crossing.slope.value().times(scale).is_same(@slope.exact_value(gap.value()))
+}
+
 pub fn Ray.at(self, gap: Surd) -> Crossing {
+  claim @gives(gap, result)
+  claim result.height.value().has_radicand(gap.radicand.value())
+
   unscale = Surd.fraction(Integer.from_int(1), @scale)
-  Crossing {
-    position: @position.at(gap),
-    height: @height.at(gap).mul(unscale),
-    slope: @slope.at(gap).mul(unscale),
-  }
+  (height, slope) = (@height.at(gap), @slope.at(gap))
+  proof exact.unscaling_is_undone(height.value(), @scale.value(), @height.exact_value(gap.value()))
+  proof exact.unscaling_is_undone(slope.value(), @scale.value(), @slope.exact_value(gap.value()))
+  Crossing { position: @position.at(gap), height: height.mul(unscale), slope: slope.mul(unscale) }
 }
 
 // Returns how far ahead the ray meets the axis, which is negative if it only seems to come from
