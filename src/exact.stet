@@ -76,6 +76,47 @@ pub spec fn Exact.abs(self) -> Exact {
   if @sign() < 0 { @neg() } else { self }
 }
 
+// Returns -1, 0 or 1, as this number is less than, equal to or greater than `other`.
+pub spec fn Exact.compare(self, other: Exact) -> Int {
+  opaque
+
+  @plus(other.neg()).sign()
+}
+
+pub proof fn order_reverses(x: Exact, y: Exact) {
+  require x.shares_root(y)
+  claim y.compare(x) == -x.compare(y)
+  claim x.compare(x) == 0 and x.compare(whole(0)) == x.sign()
+
+  r = if x.multiple == 0 { y.radicand } else { x.radicand }
+  compares_by_difference(x, y, r)
+  compares_by_difference(y, x, r)
+  compares_by_difference(x, x, r)
+  compares_by_difference(x, whole(0), r)
+  root_is_unused(x.whole, x.multiple, x.radicand, r)
+  (a, b) = difference(x, y)
+  negating_flips_sign(a, b, r)
+}
+
+pub proof fn order_is_transitive(x: Exact, y: Exact, z: Exact) {
+  require x.shares_root(y), y.shares_root(z), x.shares_root(z)
+  claim if x.compare(y) >= 0 and y.compare(z) >= 0 {
+    x.compare(z) == max(x.compare(y), y.compare(z))
+  }
+
+  r = if x.multiple != 0 { x.radicand } else if y.multiple != 0 { y.radicand } else { z.radicand }
+  compares_by_difference(x, y, r)
+  compares_by_difference(y, z, r)
+  compares_by_difference(x, z, r)
+  if x.compare(y) >= 0 and y.compare(z) >= 0 {
+    ((a, b), (c, d), (e, f)) = (difference(x, y), difference(y, z), difference(x, z))
+    weighted_sum_sign(a, b, z.denominator, c, d, x.denominator, r)
+    prove a * z.denominator + c * x.denominator == e * y.denominator
+    prove b * z.denominator + d * x.denominator == f * y.denominator
+    scaling_keeps_sign(e, f, r, y.denominator)
+  }
+}
+
 // The arithmetic agrees with the order, which is defined without it.
 pub proof fn signs_follow_arithmetic(x: Exact, y: Exact) {
   require x.shares_root(y), x.sign() >= 0, y.sign() >= 0
@@ -107,4 +148,12 @@ pub proof fn conjugate_divides(x: Exact, y: Exact, inverse: Exact) {
 pub proof fn unscaling_is_undone(x: Exact, scale: Int, target: Exact) {
   require scale != 0, x.is_same(target)
   claim x.times(fraction(1, scale)).times(whole(scale)).is_same(target) by { cases scale < 0 }
+}
+
+pub proof fn size_keeps_sign(x: Exact, divisor: Int) {
+  require divisor > 0
+  claim x.abs().times(fraction(1, divisor)).sign() == x.sign().abs()
+
+  negating_flips_sign(x.whole, x.multiple, x.radicand)
+  root_is_unused(x.abs().whole, x.abs().multiple, x.radicand, 0)
 }

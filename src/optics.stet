@@ -1,7 +1,7 @@
 // What the traced ray shows once every gap is known.
 
 import big { Integer }
-import ./exact
+import ./exact { Exact }
 import ./rail { Mount }
 import ./ray { Crossing }
 import ./surd { Surd }
@@ -79,23 +79,117 @@ pub fn images(stations: [Station], further_lens: Surd?) -> List<(Mount, Image)> 
   found
 }
 
+// How much of an opening's diameter the ray's height takes up. As the cone of light widens, that
+// grows in proportion at every opening, so the fullest is the first to cut any off.
+pub spec fn Station.fill(self) -> Exact {
+  opaque
+
+  claim result.multiple == 0
+    or (@ray.height.multiple.value() != 0 and result.radicand == @ray.height.radicand.value())
+
+  :opening(diameter) = @mount.part else return exact.whole(0)
+  @ray.height.value().abs().times(exact.fraction(1, diameter.value()))
+}
+
+// Whether this is an opening that the ray doesn't pass through the middle of.
+pub spec fn Station.can_cut_light(self) -> Bool {
+  @mount.part is :opening(_) and @ray.height.value().sign() != 0
+}
+
+// This is so if they're all for the same gap.
+pub spec fn have_one_root(stations: [Station]) -> Bool {
+  every a in stations {
+    every b in stations { a.fill().shares_root(b.fill()) }
+  }
+}
+
+pub spec fn is_stop(station: Station, stations: [Station]) -> Bool {
+  station.can_cut_light() and every other in stations {
+    if other.can_cut_light() { station.fill().compare(other.fill()) >= 0 }
+  }
+}
+
 // Returns the opening that passes the narrowest cone of light from the foot of the object, or all
 // of them if there's a tie. That's the one that the ray fills the most. An opening at the object or
 // at an image passes every cone, so it's never a stop.
 pub fn aperture_stops(stations: [Station]) -> List<Mount> {
+  proved require have_one_root(stations)
+  claim every mount in result {
+    any station in stations { station.mount == mount and is_stop(station, stations) }
+  }
+
+  claim every station in stations {
+    if is_stop(station, stations) { result.has(station.mount) }
+  }
+
+  claim result.is_empty() == every station in stations { not station.can_cut_light() }
+
   var stops = List<Mount>(), fullest = Surd.of(Integer.from_int(0))
-  for station in stations {
+  spec var chosen: List<Station> = []
+  for at, station in stations {
+    invariant stops == chosen.map(stop => stop.mount)
+    invariant if chosen.is_empty() {
+      fullest.value() == exact.whole(0)
+    } else {
+      fullest.value() == chosen[0].fill()
+    }
+
+    invariant every stop in chosen {
+      stations.has(stop) and stop.can_cut_light() and stop.fill().compare(fullest.value()) == 0
+    }
+
+    invariant every seen in stations[..at] {
+      if seen.can_cut_light() {
+        not chosen.is_empty()
+          and (fullest.value().compare(seen.fill()) > 0 or chosen.has(seen))
+          and fullest.value().compare(seen.fill()) >= 0
+      }
+    }
+
     :opening(diameter) = station.mount.part else continue
     if station.ray.height.sign() == 0 { continue }
 
     filled = station.ray.height.abs().mul(Surd.fraction(Integer.from_int(1), diameter))
+    prove filled.value() == station.fill() by { unfold station.fill() }
+    proof exact.size_keeps_sign(station.ray.height.value(), diameter.value())
+    prove filled.value().shares_root(fullest.value())
+    proof exact.order_reverses(filled.value(), fullest.value())
     order = filled.sub(fullest).sign()
+    prove order == filled.value().compare(fullest.value()) by {
+      unfold filled.value().compare(fullest.value())
+    }
+
+    prove if chosen.is_empty() { order > 0 }
     if order > 0 {
+      prove every seen in stations[..at] {
+        if seen.can_cut_light() { filled.value().compare(seen.fill()) > 0 }
+      } by {
+        exact.order_is_transitive(filled.value(), fullest.value(), seen.fill())
+      }
+
       stops.clear()
+      spec chosen = []
       fullest = filled
     }
 
-    if order >= 0 { stops.push(station.mount) }
+    if order >= 0 {
+      stops.push(station.mount)
+      spec chosen += [station]
+    }
+  }
+
+  prove every stop in chosen {
+    every other in stations {
+      if other.can_cut_light() { stop.fill().compare(other.fill()) >= 0 }
+    }
+  } by {
+    exact.order_is_transitive(stop.fill(), fullest.value(), other.fill())
+  }
+
+  prove every station in stations {
+    if is_stop(station, stations) { chosen.has(station) }
+  } by {
+    exact.order_reverses(station.fill(), fullest.value())
   }
 
   stops

@@ -69,10 +69,17 @@ fn image_table(stations: [Station], object: Object, further_lens: Surd? = none) 
 }
 
 fn stations_of(mounts: [Mount], rays: [Ray], gap: Surd) -> List<Station> {
+  claim result.size == mounts.size and optics.have_one_root(result)
+  claim every at, station in result {
+    station.mount == mounts[at] and rays[at].gives(gap, station.ray)
+  }
+
   List.filled_by(mounts.size, at => Station { mount: mounts[at], ray: rays[at].at(gap) })
 }
 
 fn stop_line(stations: [Station]) -> Text {
+  proved require optics.have_one_root(stations)
+
   names = optics.aperture_stops(stations).map(stop => stop.as_step().text())
   match names.size {
     0 => "No opening limits the light.\n"

@@ -149,3 +149,19 @@ proof fn product_is_not_negative(a: Int, b: Int, c: Int, d: Int, r: Int) {
     negating_flips_sign(c * norm, d * norm, r)
   }
 }
+
+// The whole part and the multiple of x - y, once the denominators are cleared.
+spec fn difference(x: Exact, y: Exact) -> (Int, Int) {
+  (
+    x.whole * y.denominator - y.whole * x.denominator,
+    x.multiple * y.denominator - y.multiple * x.denominator,
+  )
+}
+
+proof fn compares_by_difference(x: Exact, y: Exact, r: Int) {
+  require x.has_radicand(r), y.has_radicand(r)
+  claim x.compare(y) == squared(difference(x, y).0, difference(x, y).1, r).sign()
+
+  unfold x.compare(y)
+  root_is_unused(difference(x, y).0, difference(x, y).1, x.plus(y.neg()).radicand, r)
+}
