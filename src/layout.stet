@@ -17,6 +17,17 @@ pub type Spacing =
 pub data Step { spacing: Spacing, part: Part }
 pub data Layout { object: Object, steps: List<Step> }
 
+// There's at least one part, and a screen can only be the last. At most one gap is unknown, and
+// then there has to be a screen.
+pub spec fn Layout.makes_sense(self) -> Bool {
+  @steps.size > 0 and every at, step in @steps {
+    (step.part is not :screen or at == @steps.size - 1)
+      and (step.spacing is not :unknown
+        or (@steps[@steps.size - 1].part is :screen
+          and every earlier in 0..at { @steps[earlier].spacing is not :unknown }))
+  }
+}
+
 pub fn Part.text(self) -> Text {
   match self {
     :lens(focal_length) => "L{length.signed_text(focal_length)}"

@@ -44,6 +44,8 @@ fn read_distance(text: Str) -> Distance {
 fn read_extent(text: Str) -> Extent { Extent.of(read_length(text)) else fail Problem.no_extent }
 
 fn read_word(text: Str) -> Word {
+  claim if succeeds and result is :spacing(:unknown) { text == "?" }
+
   if text == "?" { return :spacing(:unknown) }
   if text.get(0) is some('0'..='9' | '+' | '-' | '.') { return :spacing(:gap(read_distance(text))) }
 
@@ -66,6 +68,13 @@ fn read_word(text: Str) -> Word {
 
 // The steps that have been read, and a gap that's still waiting for its part.
 type Draft { steps: List<Step> = [], waiting: Spacing? = none }
+  claim every at, step in @steps { step.part is not :screen or at == @steps.size - 1 }
+  claim every at, step in @steps {
+    if step.spacing is :unknown {
+      @waiting is not some(:unknown)
+        and every earlier in 0..at { @steps[earlier].spacing is not :unknown }
+    }
+  }
 
 fn Draft.has_screen(self) -> Bool { @steps.last()?.part is some(:screen) }
 
@@ -96,9 +105,9 @@ fn mistake(words: [Str], at: Int, problem: Problem) -> Mistake {
   Mistake { word_number: at + 1, word: words[at], problem }
 }
 
-// The layout that's returned has at least one step. A screen can only be its last, and it has at
-// most one unknown gap, and then a screen too.
 pub fn parse(line: Str) -> Layout {
+  claim if succeeds { result.makes_sense() }
+
   words = line.words().list()
   first = words.first() else fail Blank {}
   first_word = read_word(first) catch problem { fail mistake(words, 0, problem) }
@@ -106,6 +115,8 @@ pub fn parse(line: Str) -> Layout {
 
   var draft = Draft {}
   for at in 1..words.size {
+    invariant if draft.has_unknown() or draft.waiting is some(:unknown) { words.has("?") }
+
     draft.add(read_word(words[at])) catch problem { fail mistake(words, at, problem) }
   }
 

@@ -78,3 +78,17 @@ test "a layout reads back as it was written, unless it's one that makes no sense
 test "any text is read or refused, with no panic" (words: List<Text>) {
   _ = parse("O {words.join(" ")}") catch Mistake(_) { return }
 }
+
+test "a line is refused unless every word of it is kept" {
+  choices: [Str] = ["", "O@5", "80", "?", "L-50", "A12@90", "S", "S@99"]
+  last = each(choices)
+  for first in choices {
+    for second in choices {
+      for third in choices {
+        line = "O@1 {first} {second} {third} {last}".words().list().join(" ")
+        layout = parse(line) catch Mistake(_) { continue }
+        expect layout.text() == line
+      }
+    }
+  }
+}
