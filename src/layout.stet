@@ -28,6 +28,32 @@ pub spec fn Layout.makes_sense(self) -> Bool {
   }
 }
 
+// Where the line has reached after its first `count` steps, with `gap` in place of a `?`.
+pub spec fn Layout.reach(self, count: Int, gap: Int) -> Int {
+  decreases count
+
+  if count <= 0 or count > @steps.size { return @object.position.value() }
+  match @steps[count - 1].spacing {
+    :gap(known) => @reach(count - 1, gap) + known.value()
+    :unknown => @reach(count - 1, gap) + gap
+    :mark(mark) => mark.value()
+  }
+}
+
+pub spec fn Layout.has_room_for(self, gap: Int) -> Bool {
+  every at in 0..@steps.size { @reach(at, gap) <= @reach(at + 1, gap) }
+}
+
+// Where the object and each part are, in micrometers, as claims speak of them.
+pub spec data Bench { origin: Int, parts: List<Placed> }
+pub spec data Placed { part: Part, position: Int }
+
+pub spec fn Layout.with_gap(self, gap: Int) -> Bench {
+  parts = range_list(0, @steps.size)
+    .map(at => Placed { part: @steps[at].part, position: @reach(at + 1, gap) })
+  Bench { origin: @object.position.value(), parts }
+}
+
 pub fn Part.text(self) -> Text {
   match self {
     :lens(focal_length) => "L{length.signed_text(focal_length)}"

@@ -1,6 +1,6 @@
 // A layout as positions along the rail, and the conversions to and from gaps.
 
-import ./layout { Layout, Object, Part, Spacing, Step }
+import ./layout { Bench, Layout, Object, Part, Placed, Spacing, Step }
 import ./length { Distance, Length }
 
 pub data Mount { part: Part, position: Distance }
@@ -19,28 +19,17 @@ fn position_before(object: Object, mounts: [Mount], at: Size) -> Distance {
   if at == 0 { object.position } else { mounts[at - 1].position }
 }
 
-// Where the line has reached after its first `count` steps.
-spec fn reach(layout: Layout, count: Int) -> Int {
-  decreases count
-
-  if count <= 0 or count > layout.steps.size { return layout.object.position.value() }
-  match layout.steps[count - 1].spacing {
-    :gap(gap) => reach(layout, count - 1) + gap.value()
-    :unknown => reach(layout, count - 1)
-    :mark(mark) => mark.value()
-  }
-}
-
 // Puts each part on the rail. An unknown gap is closed, to 0.
 pub fn Rail.of(layout: Layout) -> Rail {
-  claim succeeds == every at in 0..layout.steps.size { reach(layout, at) <= reach(layout, at + 1) }
+  claim succeeds
+    == every at in 0..layout.steps.size { layout.reach(at, 0) <= layout.reach(at + 1, 0) }
   claim if succeeds {
     result.object == layout.object and result.mounts.size == layout.steps.size
   }
 
   claim if succeeds {
     every at, mount in result.mounts {
-      mount.part == layout.steps[at].part and mount.position.value() == reach(layout, at + 1)
+      mount.part == layout.steps[at].part and mount.position.value() == layout.reach(at + 1, 0)
     }
   }
 
@@ -91,9 +80,16 @@ pub fn Rail.as_positions(self) -> Layout {
 pub data Slide { first: Size, end: Size } where first < end
 
 // The slide starts after the unknown gap, and ends at the next part that's held by an @ position.
+pub spec fn Slide.is_for(self, layout: Layout) -> Bool {
+  @end <= layout.steps.size
+    and layout.steps[@first].spacing is :unknown
+    and (every at in @first..@end { layout.steps[at].spacing is not :mark(_) })
+    and (@end == layout.steps.size or layout.steps[@end].spacing is :mark(_))
+}
+
 pub fn Slide.of(layout: Layout) -> Slide? {
   claim (result is none) == layout.steps.all(step => step.spacing is not :unknown)
-  claim if result is some(slide) { slide.end <= layout.steps.size }
+  claim if result is some(slide) { slide.end <= layout.steps.size and slide.is_for(layout) }
 
   first = try layout.steps.find_where(step => step.spacing is :unknown)
   after = layout.steps[first + 1..]
@@ -108,14 +104,26 @@ pub fn Rail.room(self, slide: Slide) -> Distance? {
   if slide.end < @mounts.size { some(@gap_before(slide.end)) } else { none }
 }
 
+// Where the parts are once the slide has moved by `gap`.
+pub spec fn Rail.with_gap(self, slide: Slide?, gap: Int) -> Bench {
+  parts = range_list(0, @mounts.size).map(at => {
+    shift = if slide is some(moving) and moving.first <= at < moving.end { gap } else { 0 }
+    Placed { part: @mounts[at].part, position: @mounts[at].position.value() + shift }
+  })
+
+  Bench { origin: @object.position.value(), parts }
+}
+
 pub fn Rail.moved(self, slide: Slide, distance: Distance) -> Rail {
   proved require if @room(slide) is some(room) { distance.value() <= room.value() }
+  claim result.object == @object and result.with_gap(none, 0) == @with_gap(slide, distance.value())
 
   var mounts = List<Mount>()
   for at, mount in @mounts {
     invariant every done, placed in mounts {
-      placed.position.value()
-        == @mounts[done].position.value() + if slide.has(done) { distance.value() } else { 0 }
+      placed.part == @mounts[done].part
+        and placed.position.value()
+          == @mounts[done].position.value() + if slide.has(done) { distance.value() } else { 0 }
     }
 
     position = if slide.has(at) { mount.position.add(distance) } else { mount.position }
@@ -123,6 +131,24 @@ pub fn Rail.moved(self, slide: Slide, distance: Distance) -> Rail {
   }
 
   Rail { object: @object, mounts }
+}
+
+// Moving the slide is the same as writing a length in place of the `?`, and there's room for just
+// those lengths that keep the parts in order.
+pub proof fn slide_follows_layout(layout: Layout, rail: Rail, slide: Slide?, gap: Int) {
+  require layout.makes_sense(), Rail.of(layout) returns rail, Slide.of(layout) == slide
+
+  claim rail.with_gap(slide, gap) == layout.with_gap(gap)
+  claim if slide is some(moving) {
+    layout.has_room_for(gap)
+      == (gap >= 0 and if rail.room(moving) is some(most) { gap <= most.value() } else { true })
+  }
+
+  prove every count in 0..=layout.steps.size {
+    layout.reach(count, gap)
+      == layout.reach(count, 0)
+        + if slide is some(moving) and moving.first < count <= moving.end { gap } else { 0 }
+  }
 }
 
 // Converting gaps to rail positions and back always succeeds, and gives the same layout.
@@ -133,7 +159,7 @@ pub proof fn gaps_come_back(layout: Layout) {
 
   rail = Rail.of(layout)
   marks = rail.as_positions()
-  prove every at in 0..=layout.steps.size { reach(marks, at) == reach(layout, at) }
+  prove every at in 0..=layout.steps.size { marks.reach(at, 0) == layout.reach(at, 0) }
   again = Rail.of(marks)
   prove every at, step in layout.steps { again.as_gaps().steps[at] == step } by {
     if step.spacing is :gap(gap) { gap.equals_by_value(again.gap_before(at)) }
