@@ -7,8 +7,8 @@ import ./surd { Natural, Surd }
 // constant + linear * x + square * x²
 pub data Quadratic { constant: Integer, linear: Integer, square: Integer }
 
-pub spec fn Quadratic.value(self, x: Int) -> Int {
-  @constant.value() + @linear.value() * x + @square.value() * x * x
+pub spec fn Quadratic.value(self, x: Integer) -> Int {
+  @constant.value() + @linear.value() * x.value() + @square.value() * x.value() * x.value()
 }
 
 pub fn Quadratic.fixed(constant: Integer) -> Quadratic {
@@ -27,7 +27,7 @@ pub fn Quadratic.degree(self) -> Int {
 pub fn Quadratic.is_zero(self) -> Bool { @degree() == 0 and @constant.is_zero() }
 
 pub fn Quadratic.add(self, other: Quadratic) -> Quadratic {
-  claim every x: Int { result.value(x) == @value(x) + other.value(x) }
+  claim every x: Integer { result.value(x) == @value(x) + other.value(x) }
 
   Quadratic {
     constant: @constant.add(other.constant),
@@ -37,7 +37,7 @@ pub fn Quadratic.add(self, other: Quadratic) -> Quadratic {
 }
 
 pub fn Quadratic.scaled(self, factor: Integer) -> Quadratic {
-  claim every x: Int { result.value(x) == @value(x) * factor.value() }
+  claim every x: Integer { result.value(x) == @value(x) * factor.value() }
 
   Quadratic {
     constant: @constant.mul(factor),
@@ -52,7 +52,7 @@ pub fn Quadratic.sub(self, other: Quadratic) -> Quadratic {
 
 pub fn Quadratic.mul(self, other: Quadratic) -> Quadratic {
   require @degree() + other.degree() <= 2
-  claim every x: Int { result.value(x) == @value(x) * other.value(x) }
+  claim every x: Integer { result.value(x) == @value(x) * other.value(x) }
 
   if @degree() == 0 { return other.scaled(@constant) }
   if other.degree() == 0 { return @scaled(other.constant) }

@@ -4,10 +4,12 @@
 
 import big { Integer }
 import ./exact
-import ./layout { FocalLength }
+import ./layout { Bench, FocalLength }
+import ./length { Length }
 import ./quadratic { Quadratic }
 import ./rail { Rail, Slide }
 import ./surd { Surd }
+import ./thin_lens { Beam }
 
 // The ray at one position, in terms of the unknown gap. Its true height and slope are these divided
 // by `scale`, which keeps them whole numbers.
@@ -16,12 +18,27 @@ pub data Ray { position: Quadratic, height: Quadratic, slope: Quadratic, scale: 
 // The ray as it leaves a part, once the gap is known.
 pub data Crossing { position: Surd, height: Surd, slope: Surd }
 
+pub spec fn Ray.beam(self, gap: Length) -> Beam {
+  opaque
+
+  Beam {
+    position: @position.value(gap),
+    height: @height.value(gap),
+    slope: @slope.value(gap),
+    scale: @scale.value(),
+  }
+}
+
 fn Ray.travel_to(edit self, position: Quadratic) {
   // Between parts, it goes straight.
   claim @position == position and @slope == old @slope and @scale == old @scale
-  claim every x: Int {
+  claim every x: Integer {
     @height.value(x) - (old @height).value(x)
       == (position.value(x) - (old @position).value(x)) * @slope.value(x)
+  }
+
+  claim every gap: Length {
+    @beam(gap) == (old self).beam(gap).moved_to(position.value(gap))
   }
 
   @height = @height.add(position.sub(@position).mul(@slope))
@@ -32,21 +49,25 @@ fn Ray.refract(edit self, focal_length: FocalLength) {
   // A thin lens leaves its true height alone, and obeys 1/v - 1/u = 1/f, where the ray meets the
   // axis at u = -height/slope as it comes in, and at v as it goes out.
   claim @position == old @position and @scale.is_zero() == (old @scale).is_zero()
-  claim every x: Int {
+  claim every x: Integer {
     @height.value(x) * (old @scale).value() == (old @height).value(x) * @scale.value()
   }
 
-  claim every x: Int {
+  claim every x: Integer {
     focal_length.value()
         * ((old @slope).value(x) * @height.value(x) - @slope.value(x) * (old @height).value(x))
       == (old @height).value(x) * @height.value(x)
   }
 
   // That equation says nothing of a ray through the lens's center, which isn't bent.
-  claim every x: Int {
+  claim every x: Integer {
     if @height.value(x) == 0 {
       @slope.value(x) * (old @scale).value() == (old @slope).value(x) * @scale.value()
     }
+  }
+
+  claim every gap: Length {
+    @beam(gap) == (old self).beam(gap).bent(focal_length.value())
   }
 
   @slope = @slope.scaled(focal_length).sub(@height)
@@ -54,9 +75,21 @@ fn Ray.refract(edit self, focal_length: FocalLength) {
   @scale = @scale.mul(focal_length)
 }
 
+// Whether this ray is at the bench's part `at`, and shows the image that the textbook has there.
+pub spec fn Ray.leaves(self, bench: Bench, at: Int, gap: Length) -> Bool {
+  0 <= at < bench.parts.size
+    and @beam(gap).position == bench.parts[at].position
+    and @beam(gap).shows(thin_lens.image(bench, at + 1))
+}
+
 // Returns the ray as it leaves each mount. Only the gaps at the two ends of the slide depend on the
 // unknown, so nothing here is more than quadratic in it.
 pub fn follow(rail: Rail, slide: Slide?) -> List<Ray> {
+  claim result.size == rail.mounts.size
+  claim every gap: Length {
+    every at, ray in result { ray.leaves(rail.with_gap(slide, gap.value()), at, gap) }
+  }
+
   var ray = Ray {
     position: Quadratic.fixed(rail.object.position),
     height: Quadratic.fixed(Integer.from_int(0)),
@@ -66,14 +99,33 @@ pub fn follow(rail: Rail, slide: Slide?) -> List<Ray> {
 
   var rays = List<Ray>()
   for at, mount in rail.mounts {
+    invariant rays.size == at
+    invariant every gap: Length {
+      ray.beam(gap).shows(thin_lens.image(rail.with_gap(slide, gap.value()), at))
+    }
+
+    invariant every gap: Length {
+      every done, left in rays { left.leaves(rail.with_gap(slide, gap.value()), done, gap) }
+    }
+
     position = if slide is some(moving) and moving.has(at) {
       Quadratic.unknown_plus(mount.position)
     } else {
       Quadratic.fixed(mount.position)
     }
 
+    spec before = ray
     ray.travel_to(position)
+    spec arriving = ray
     if mount.part is :lens(focal_length) { ray.refract(focal_length) }
+    prove every gap: Length { ray.leaves(rail.with_gap(slide, gap.value()), at, gap) } by {
+      shown = thin_lens.image(rail.with_gap(slide, gap.value()), at)
+      thin_lens.going_straight_keeps_image(before.beam(gap), shown, position.value(gap))
+      if mount.part is :lens(focal_length) {
+        thin_lens.bending_moves_image(arriving.beam(gap), shown, focal_length.value())
+      }
+    }
+
     rays.push(ray)
   }
 
