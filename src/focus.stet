@@ -1,8 +1,11 @@
 // Solves for the unknown gap that brings the screen into focus.
 
+import ./layout { Layout }
 import ./length { Distance, Length }
 import ./quadratic { Quadratic }
+import ./ray { Ray }
 import ./surd { Surd }
+import ./thin_lens
 
 pub type Focus =
   | gaps(List<Surd>)  // one or two, shortest first
@@ -13,6 +16,23 @@ pub type Focus =
 // Whether the gap is at least 0, and at most the room that there is.
 pub spec fn is_possible(gap: Surd, room: Distance?) -> Bool {
   gap.excess(0) >= 0 and if room is some(most) { gap.excess(most.value()) <= 0 } else { true }
+}
+
+pub spec fn is_within(gap: Length, room: Distance?) -> Bool {
+  gap.value() >= 0 and if room is some(most) { gap.value() <= most.value() } else { true }
+}
+
+// Whether `ray` is the one on the layout's screen, whatever length the unknown gap has. That's said
+// of whole micrometers, but three of those are enough to fix a quadratic everywhere.
+pub spec fn is_on_screen(ray: Ray, layout: Layout) -> Bool {
+  every gap: Length {
+    ray.leaves(layout.with_gap(gap.value()), layout.steps.size - 1, gap)
+  }
+}
+
+// Whether the gap fits in the layout, and the textbook puts the last image on the screen.
+pub spec fn is_answer(gap: Length, layout: Layout) -> Bool {
+  layout.has_room_for(gap.value()) and thin_lens.is_in_focus(layout.with_gap(gap.value()))
 }
 
 fn fits(gap: Surd, room: Distance?) -> Bool {
@@ -36,9 +56,25 @@ pub fn solve(blur: Quadratic, room: Distance?) -> Focus {
     }
   }
 
+  claim every x: Length {
+    if blur.value(x) == 0 and is_within(x, room) {
+      result is :every_gap or (result is :gaps(gaps) and any gap in gaps { gap.is_exactly(x) })
+    }
+  }
+
   if blur.is_zero() { return :every_gap }
 
   roots = blur.roots()
+  prove every x: Length {
+    every root in roots {
+      if root.is_exactly(x) and is_within(x, room) { is_possible(root, room) }
+    }
+  } by {
+    surd.whole_number_has_no_excess(root, x)
+    surd.excess_falls(root, 0, x.value())
+    if room is some(most) { surd.excess_falls(root, x.value(), most.value()) }
+  }
+
   if roots.is_empty() { return :impossible }
 
   gaps = roots.filter(root => fits(root, room))

@@ -109,8 +109,22 @@ pub fn Quadratic.roots(self) -> List<Surd> {
   claim every root in result { @is_zero_at(root) }
   claim if result.size == 2 { result[0].differs_from(result[1]) }
 
+  // This doesn't rely on the count.
+  claim every x: Integer {
+    if @value(x) == 0 {
+      any root in result { root.is_exactly(x) }
+    }
+  }
+
   if @degree() == 0 { return [] }
   if @degree() == 1 { return [Surd.fraction(@constant.neg(), @linear)] }
+
+  prove every x: Integer {
+    offset = 2 * @square.value() * x.value() + @linear.value()
+    if @value(x) == 0 {
+      offset * offset == @linear.value() * @linear.value() - 4 * @square.value() * @constant.value()
+    }
+  }
 
   discriminant =
     Natural.of(@linear.mul(@linear).sub(@square.mul(@constant).mul_int(4))) else return []

@@ -4,11 +4,12 @@ import big { Integer }
 import unicode
 import ./focus
 import ./layout { Layout, Object }
-import ./length
+import ./length { Length }
 import ./optics { Finite, Image, Kind, Station }
-import ./rail { Mount, Rail, Slide }
+import ./rail { Mount, Rail, Slide, slide_follows_layout }
 import ./ray { Ray }
 import ./surd { Surd }
+import ./thin_lens
 
 const significant_digits = 3
 
@@ -22,7 +23,7 @@ fn size_text(size: Surd) -> Text {
   length.decimal_text(units, decimals)
 }
 
-fn height_text(object_height: length.Length, magnification: Surd) -> Text {
+fn height_text(object_height: Length, magnification: Surd) -> Text {
   millimeters = Surd.fraction(object_height, Integer.from_int(10).pow(length.places))
   size_text(millimeters.mul(magnification.abs()))
 }
@@ -156,8 +157,32 @@ fn no_gap() -> Surd { Surd.of(Integer.from_int(0)) }
 
 pub data Report { text: Text, has_no_answer: Bool = false }
 
-// A layout with an unknown gap has to end in a screen.
 pub fn Report.of(layout: Layout) -> Report {
+  proved require layout.makes_sense()
+
+  // The equation that's solved is the layout's own, and so is the room for the gap.
+  claim before focus.solve(blur, room) {
+    (any on_screen: Ray {
+      on_screen.height == blur and focus.is_on_screen(on_screen, layout)
+    })
+      and every gap: Length {
+        focus.is_within(gap, room) == layout.has_room_for(gap.value())
+      }
+  }
+
+  // A student is never told that there's no answer when there is one, and none is left out.
+  claim before describe_answers(_, _, _, gaps) {
+    every x: Length {
+      if focus.is_answer(x, layout) {
+        any gap in gaps { gap.is_exactly(x) }
+      }
+    }
+  }
+
+  claim if succeeds and result.has_no_answer {
+    every gap: Length { not focus.is_answer(gap, layout) }
+  }
+
   rail = Rail.of(layout)
   slide = Slide.of(layout)
     else return Report { text: describe(rail, ray.follow(rail, none), no_gap()) }
@@ -165,6 +190,19 @@ pub fn Report.of(layout: Layout) -> Report {
   rays = ray.follow(rail, slide)
   on_screen = rays.last() else panic("an unknown gap has a part after it")
   room = rail.room(slide)
+  prove every gap: Length {
+    on_screen.leaves(layout.with_gap(gap.value()), layout.steps.size - 1, gap)
+      and focus.is_within(gap, room) == layout.has_room_for(gap.value())
+      and (on_screen.height.value(gap) == 0) == thin_lens.is_in_focus(layout.with_gap(gap.value()))
+  } by {
+    slide_follows_layout(layout, rail, slide, gap.value())
+    thin_lens.no_height_is_focus(
+      on_screen.beam(gap),
+      thin_lens.image(layout.with_gap(gap.value()), layout.steps.size),
+    )
+  }
+
+  prove focus.is_on_screen(on_screen, layout)
   reason = match focus.solve(on_screen.height, room) {
     :gaps(gaps) => return Report { text: describe_answers(rail, slide, rays, gaps) }
     :every_gap => {

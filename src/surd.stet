@@ -25,6 +25,8 @@ pub spec fn Surd.value(self) -> Exact {
   }
 }
 
+pub spec fn Surd.is_exactly(self, n: Integer) -> Bool { @value().is_same(exact.whole(n.value())) }
+
 // Rounds down. The library's root isn't proved, so it's checked here.
 fn square_root(square: Natural) -> Natural {
   claim result.value() * result.value() <= square.value()
@@ -68,9 +70,27 @@ pub fn Surd.plus_or_minus(
 ) -> (Surd, Surd) {
   claim result.0.is_plus_or_minus(whole.value(), radicand.value(), denominator.value())
   claim result.1.is_plus_or_minus(whole.value(), radicand.value(), denominator.value())
-  claim if radicand.value() > 0 { result.0.differs_from(result.1) }
+  claim if radicand.value() > 0 {
+    result.0.differs_from(result.1)
+  } else {
+    result.0.value() == result.1.value()
+  }
+
+  claim every n: Integer {
+    offset = n.value() * denominator.value() - whole.value()
+    if offset * offset == radicand.value() { result.0.is_exactly(n) or result.1.is_exactly(n) }
+  }
 
   root = square_root(radicand)
+  prove every n: Integer {
+    offset = n.value() * denominator.value() - whole.value()
+    if offset * offset == radicand.value() { offset.abs() == root.value() }
+  } by {
+    size = (n.value() * denominator.value() - whole.value()).abs()
+    signed_square_keeps_order(root.value(), size)
+    signed_square_keeps_order(root.value() + 1, size)
+  }
+
   if root.mul(root).compare(radicand) == 0 {
     (Surd.fraction(whole.sub(root), denominator), Surd.fraction(whole.add(root), denominator))
   } else {
@@ -174,6 +194,12 @@ pub spec fn Surd.excess(self, n: Int) -> Int {
 
 pub proof fn excess_falls(number: Surd, low: Int, high: Int) {
   claim if low < high { number.excess(low) > number.excess(high) }
+}
+
+pub proof fn whole_number_has_no_excess(number: Surd, n: Integer) {
+  claim if number.is_exactly(n) { number.excess(n.value()) == 0 }
+
+  unfold number.excess(n.value())
 }
 
 // Returns -1, 0 or 1, as this number is less than, equal to or greater than `n`.
