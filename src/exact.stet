@@ -34,6 +34,12 @@ pub spec fn Exact.is_same(self, other: Exact) -> Bool {
     and @multiple * other.denominator == other.multiple * @denominator
 }
 
+pub spec fn Exact.is_fraction(self, top: Int, bottom: Int) -> Bool {
+  opaque
+
+  bottom != 0 and @multiple == 0 and @whole * bottom == top * @denominator
+}
+
 pub spec fn Exact.neg(self) -> Exact { Exact { ..self, whole: -@whole, multiple: -@multiple } }
 
 pub spec fn Exact.plus(self, other: Exact) -> Exact {
@@ -156,4 +162,49 @@ pub proof fn size_keeps_sign(x: Exact, divisor: Int) {
 
   negating_flips_sign(x.whole, x.multiple, x.radicand)
   root_is_unused(x.abs().whole, x.abs().multiple, x.radicand, 0)
+}
+
+pub proof fn same_fraction(x: Exact, y: Exact, top: Int, bottom: Int) {
+  require x.is_same(y), y.is_fraction(top, bottom)
+  claim x.is_fraction(top, bottom)
+  claim (x.sign() == 0) == (top == 0)
+
+  unfold y.is_fraction(top, bottom)
+  unfold x.is_fraction(top, bottom)
+  prove x.multiple == 0
+  prove (x.whole * bottom - top * x.denominator) * y.denominator == 0
+  prove (x.whole == 0) == (top == 0)
+  unfold squared(x.whole, 0, x.radicand)
+}
+
+// x is a/b, and a/b is c/d.
+pub proof fn equal_fractions(x: Exact, a: Int, b: Int, c: Int, d: Int) {
+  require x.is_fraction(a, b), d != 0, a * d == c * b
+  claim x.is_fraction(c, d)
+
+  unfold x.is_fraction(a, b)
+  unfold x.is_fraction(c, d)
+  prove (x.whole * d - c * x.denominator) * b == 0
+}
+
+// x times a/b is c/b.
+pub proof fn fractions_divide(x: Exact, y: Exact, product: Exact, a: Int, b: Int, c: Int) {
+  require x.times(y).is_same(product), y.is_fraction(a, b), product.is_fraction(c, b), a != 0
+  claim x.is_fraction(c, a)
+
+  same_fraction(x.times(y), product, c, b)
+  unfold x.times(y).is_fraction(c, b)
+  unfold y.is_fraction(a, b)
+  unfold x.is_fraction(c, a)
+  prove y.whole != 0 and x.multiple == 0
+  prove x.whole * y.whole * b == c * x.denominator * y.denominator
+  multiply_both_sides(y.whole * b, a * y.denominator, x.whole)
+  prove (x.whole * a - c * x.denominator) * y.denominator == 0
+}
+
+// x is n, and y is a/b.
+pub proof fn fractions_add(x: Exact, y: Exact, n: Int, a: Int, b: Int) {
+  require x.is_fraction(n, 1), y.is_fraction(a, b)
+  claim x.plus(y).is_fraction(n * b + a, b)
+  claim y.neg().is_fraction(-a, b)
 }

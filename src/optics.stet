@@ -2,9 +2,11 @@
 
 import big { Integer }
 import ./exact { Exact }
+import ./length { Length }
 import ./rail { Mount }
-import ./ray { Crossing }
+import ./ray { Crossing, Ray }
 import ./surd { Surd }
+import ./thin_lens
 
 // A part, and the ray as it leaves it.
 pub data Station { mount: Mount, ray: Crossing }
@@ -77,6 +79,61 @@ pub fn images(stations: [Station], further_lens: Surd?) -> List<(Mount, Image)> 
   }
 
   found
+}
+
+// An image that's formed by the traced ray is the textbook's, if the unknown gap is a whole number
+// of micrometers. That includes a line with no unknown gap.
+pub proof fn image_is_textbooks(
+  image: Image,
+  lens: Crossing,
+  traced: Ray,
+  gap: Surd,
+  micrometers: Length,
+  textbook: thin_lens.Image,
+) {
+  require image.is_formed_by(lens), traced.gives(gap, lens), gap.is_exactly(micrometers)
+  require traced.beam(micrometers).shows(textbook)
+
+  claim match textbook {
+    :infinity(_) => image is :at_infinity
+    :at(position, height) => image is :finite(found)
+      and found.position.value().is_fraction(position.top, position.bottom)
+      and found.magnification.value().is_fraction(height.top, height.bottom)
+  }
+
+  beam = traced.beam(micrometers)
+  unfold beam.shows(textbook)
+  ray.crossing_is_beam(traced, gap, micrometers, lens)
+  slope = lens.slope.value()
+  exact.same_fraction(slope, slope, beam.slope, beam.scale)
+  if image is :finite(found) and textbook is :at(position, height) {
+    (distance, magnification) = (found.distance.value(), found.magnification.value())
+    exact.fractions_add(
+      lens.position.value(),
+      lens.height.value(),
+      beam.position,
+      beam.height,
+      beam.scale,
+    )
+    exact.fractions_divide(
+      distance,
+      slope,
+      lens.height.value().neg(),
+      beam.slope,
+      beam.scale,
+      -beam.height,
+    )
+    exact.fractions_add(lens.position.value(), distance, beam.position, -beam.height, beam.slope)
+    exact.equal_fractions(
+      found.position.value(),
+      beam.position * beam.slope - beam.height,
+      beam.slope,
+      position.top,
+      position.bottom,
+    )
+    exact.fractions_divide(magnification, slope, exact.whole(1), beam.slope, beam.scale, beam.scale)
+    exact.equal_fractions(magnification, beam.scale, beam.slope, height.top, height.bottom)
+  }
 }
 
 // How much of an opening's diameter the ray's height takes up. As the cone of light widens, that

@@ -92,6 +92,15 @@ proof fn nesting_gives_value(curve: Quadratic, x: Exact) {
   cases curve.square.value() * x.multiple == 0
 }
 
+pub proof fn values_agree(curve: Quadratic, x: Surd, n: Integer) {
+  require x.is_exactly(n)
+  claim curve.exact_value(x.value()).is_fraction(curve.value(n), 1)
+
+  prove x.multiple.value() == 0 and x.whole.value() == n.value() * x.denominator.value()
+
+  unfold curve.exact_value(x.value()).is_fraction(curve.value(n), 1)
+}
+
 pub spec fn Quadratic.is_zero_at(self, x: Surd) -> Bool {
   value = @exact_value(x.value())
   value.whole == 0 and value.multiple == 0

@@ -151,6 +151,45 @@ pub fn Ray.at(self, gap: Surd) -> Crossing {
   Crossing { position: @position.at(gap), height: height.mul(unscale), slope: slope.mul(unscale) }
 }
 
+pub spec fn Crossing.is_beam(self, beam: Beam) -> Bool {
+  @position.value().is_fraction(beam.position, 1)
+    and @height.value().is_fraction(beam.height, beam.scale)
+    and @slope.value().is_fraction(beam.slope, beam.scale)
+}
+
+pub proof fn crossing_is_beam(ray: Ray, gap: Surd, n: Length, crossing: Crossing) {
+  require gap.is_exactly(n), ray.gives(gap, crossing), ray.beam(n).scale != 0
+  claim crossing.is_beam(ray.beam(n))
+
+  unfold ray.beam(n)
+  (x, scale) = (gap.value(), ray.scale.value())
+  quadratic.values_agree(ray.position, gap, n)
+  quadratic.values_agree(ray.height, gap, n)
+  quadratic.values_agree(ray.slope, gap, n)
+  exact.same_fraction(
+    crossing.position.value(),
+    ray.position.exact_value(x),
+    ray.position.value(n),
+    1,
+  )
+  exact.fractions_divide(
+    crossing.height.value(),
+    exact.whole(scale),
+    ray.height.exact_value(x),
+    scale,
+    1,
+    ray.height.value(n),
+  )
+  exact.fractions_divide(
+    crossing.slope.value(),
+    exact.whole(scale),
+    ray.slope.exact_value(x),
+    scale,
+    1,
+    ray.slope.value(n),
+  )
+}
+
 // Returns how far ahead the ray meets the axis, which is negative if it only seems to come from
 // there. Returns none if it's parallel to the axis.
 pub fn Crossing.distance_to_axis(self) -> Surd? { @height.neg().div(@slope) }

@@ -160,6 +160,13 @@ pub data Report { text: Text, has_no_answer: Bool = false }
 pub fn Report.of(layout: Layout) -> Report {
   proved require layout.makes_sense()
 
+  // Whatever is said of the light comes from the trace of this layout.
+  claim before stations_of(_, rays, _) {
+    every gap: Length {
+      every at, traced in rays { traced.leaves(layout.with_gap(gap.value()), at, gap) }
+    }
+  }
+
   // The equation that's solved is the layout's own, and so is the room for the gap.
   claim before focus.solve(blur, room) {
     (any on_screen: Ray {
@@ -184,6 +191,12 @@ pub fn Report.of(layout: Layout) -> Report {
   }
 
   rail = Rail.of(layout)
+  prove every gap: Length {
+    rail.with_gap(Slide.of(layout), gap.value()) == layout.with_gap(gap.value())
+  } by {
+    slide_follows_layout(layout, rail, Slide.of(layout), gap.value())
+  }
+
   slide = Slide.of(layout)
     else return Report { text: describe(rail, ray.follow(rail, none), no_gap()) }
 
