@@ -99,9 +99,6 @@ pub proof fn order_reverses(x: Exact, y: Exact) {
   compares_by_difference(y, x, r)
   compares_by_difference(x, x, r)
   compares_by_difference(x, whole(0), r)
-  root_is_unused(x.whole, x.multiple, x.radicand, r)
-  (a, b) = difference(x, y)
-  negating_flips_sign(a, b, r)
 }
 
 pub proof fn order_is_transitive(x: Exact, y: Exact, z: Exact) {
@@ -111,6 +108,8 @@ pub proof fn order_is_transitive(x: Exact, y: Exact, z: Exact) {
   }
 
   r = if x.multiple != 0 { x.radicand } else if y.multiple != 0 { y.radicand } else { z.radicand }
+
+  // x - z is the sum of x - y and y - z.
   compares_by_difference(x, y, r)
   compares_by_difference(y, z, r)
   compares_by_difference(x, z, r)
@@ -133,11 +132,8 @@ pub proof fn signs_follow_arithmetic(x: Exact, y: Exact) {
 
   r = if x.multiple == 0 { y.radicand } else { x.radicand }
   root_is_unused(x.whole, x.multiple, x.radicand, r)
-  root_is_unused(y.whole, y.multiple, y.radicand, r)
-  negating_flips_sign(x.whole, x.multiple, x.radicand)
   weighted_sum_sign(x.whole, x.multiple, y.denominator, y.whole, y.multiple, x.denominator, r)
   product_is_not_negative(x.whole, x.multiple, y.whole, y.multiple, r)
-  prove x.multiple * y.multiple * x.radicand == x.multiple * y.multiple * r
 }
 
 // Multiplying by (a - b√r) / (a² - b²r) undoes multiplying by a + b√r.
@@ -153,38 +149,24 @@ pub proof fn conjugate_divides(x: Exact, y: Exact, inverse: Exact) {
 
 pub proof fn unscaling_is_undone(x: Exact, scale: Int, target: Exact) {
   require scale != 0, x.is_same(target)
-  claim x.times(fraction(1, scale)).times(whole(scale)).is_same(target) by { cases scale < 0 }
+  claim x.times(fraction(1, scale)).times(whole(scale)).is_same(target)
 }
 
 pub proof fn size_keeps_sign(x: Exact, divisor: Int) {
   require divisor > 0
   claim x.abs().times(fraction(1, divisor)).sign() == x.sign().abs()
-
-  negating_flips_sign(x.whole, x.multiple, x.radicand)
-  root_is_unused(x.abs().whole, x.abs().multiple, x.radicand, 0)
 }
 
 pub proof fn same_fraction(x: Exact, y: Exact, top: Int, bottom: Int) {
   require x.is_same(y), y.is_fraction(top, bottom)
   claim x.is_fraction(top, bottom)
   claim (x.sign() == 0) == (top == 0)
-
-  unfold y.is_fraction(top, bottom)
-  unfold x.is_fraction(top, bottom)
-  prove x.multiple == 0
-  prove (x.whole * bottom - top * x.denominator) * y.denominator == 0
-  prove (x.whole == 0) == (top == 0)
-  unfold squared(x.whole, 0, x.radicand)
 }
 
 // x is a/b, and a/b is c/d.
 pub proof fn equal_fractions(x: Exact, a: Int, b: Int, c: Int, d: Int) {
   require x.is_fraction(a, b), d != 0, a * d == c * b
   claim x.is_fraction(c, d)
-
-  unfold x.is_fraction(a, b)
-  unfold x.is_fraction(c, d)
-  prove (x.whole * d - c * x.denominator) * b == 0
 }
 
 // x times a/b is c/b.
@@ -193,13 +175,8 @@ pub proof fn fractions_divide(x: Exact, y: Exact, product: Exact, a: Int, b: Int
   claim x.is_fraction(c, a)
 
   same_fraction(x.times(y), product, c, b)
-  unfold x.times(y).is_fraction(c, b)
-  unfold y.is_fraction(a, b)
-  unfold x.is_fraction(c, a)
   prove y.whole != 0 and x.multiple == 0
-  prove x.whole * y.whole * b == c * x.denominator * y.denominator
   multiply_both_sides(y.whole * b, a * y.denominator, x.whole)
-  prove (x.whole * a - c * x.denominator) * y.denominator == 0
 }
 
 // x is n, and y is a/b.

@@ -108,13 +108,6 @@ pub proof fn image_is_textbooks(
   exact.same_fraction(slope, slope, beam.slope, beam.scale)
   if image is :finite(found) and textbook is :at(position, height) {
     (distance, magnification) = (found.distance.value(), found.magnification.value())
-    exact.fractions_add(
-      lens.position.value(),
-      lens.height.value(),
-      beam.position,
-      beam.height,
-      beam.scale,
-    )
     exact.fractions_divide(
       distance,
       slope,
@@ -132,7 +125,6 @@ pub proof fn image_is_textbooks(
       position.bottom,
     )
     exact.fractions_divide(magnification, slope, exact.whole(1), beam.slope, beam.scale, beam.scale)
-    exact.equal_fractions(magnification, beam.scale, beam.slope, height.top, height.bottom)
   }
 }
 
@@ -182,7 +174,7 @@ pub fn aperture_stops(stations: [Station]) -> List<Mount> {
   claim result.is_empty() == every station in stations { not station.can_cut_light() }
 
   var stops = List<Mount>(), fullest = Surd.of(Integer.from_int(0))
-  spec var chosen: List<Station> = []
+  spec var chosen: List<Station> = []  // the stations of `stops`
   for at, station in stations {
     invariant stops == chosen.map(stop => stop.mount)
     invariant if chosen.is_empty() {
@@ -207,14 +199,11 @@ pub fn aperture_stops(stations: [Station]) -> List<Mount> {
     if station.ray.height.sign() == 0 { continue }
 
     filled = station.ray.height.abs().mul(Surd.fraction(Integer.from_int(1), diameter))
-    prove filled.value() == station.fill() by { unfold station.fill() }
+    prove filled.value() == station.fill()
     proof exact.size_keeps_sign(station.ray.height.value(), diameter.value())
-    prove filled.value().shares_root(fullest.value())
     proof exact.order_reverses(filled.value(), fullest.value())
     order = filled.sub(fullest).sign()
-    prove order == filled.value().compare(fullest.value()) by {
-      unfold filled.value().compare(fullest.value())
-    }
+    prove order == filled.value().compare(fullest.value())
 
     prove if chosen.is_empty() { order > 0 }
     if order > 0 {

@@ -97,8 +97,6 @@ pub proof fn values_agree(curve: Quadratic, x: Surd, n: Integer) {
   claim curve.exact_value(x.value()).is_fraction(curve.value(n), 1)
 
   prove x.multiple.value() == 0 and x.whole.value() == n.value() * x.denominator.value()
-
-  unfold curve.exact_value(x.value()).is_fraction(curve.value(n), 1)
 }
 
 pub spec fn Quadratic.is_zero_at(self, x: Surd) -> Bool {

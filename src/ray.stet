@@ -99,13 +99,8 @@ pub fn follow(rail: Rail, slide: Slide?) -> List<Ray> {
 
   var rays = List<Ray>()
   for at, mount in rail.mounts {
-    invariant rays.size == at
     invariant every gap: Length {
       ray.beam(gap).shows(thin_lens.image(rail.with_gap(slide, gap.value()), at))
-    }
-
-    invariant every gap: Length {
-      every done, left in rays { left.leaves(rail.with_gap(slide, gap.value()), done, gap) }
     }
 
     position = if slide is some(moving) and moving.has(at) {
@@ -161,8 +156,9 @@ pub proof fn crossing_is_beam(ray: Ray, gap: Surd, n: Length, crossing: Crossing
   require gap.is_exactly(n), ray.gives(gap, crossing), ray.beam(n).scale != 0
   claim crossing.is_beam(ray.beam(n))
 
-  unfold ray.beam(n)
   (x, scale) = (gap.value(), ray.scale.value())
+
+  // Each quadratic has the same value at the gap, whichever way that's written.
   quadratic.values_agree(ray.position, gap, n)
   quadratic.values_agree(ray.height, gap, n)
   quadratic.values_agree(ray.slope, gap, n)

@@ -215,7 +215,6 @@ pub fn Report.of(layout: Layout) -> Report {
     )
   }
 
-  prove focus.is_on_screen(on_screen, layout)
   reason = match focus.solve(on_screen.height, room) {
     :gaps(gaps) => return Report { text: describe_answers(rail, slide, rays, gaps) }
     :every_gap => {

@@ -85,10 +85,6 @@ pub fn Surd.plus_or_minus(
   prove every n: Integer {
     offset = n.value() * denominator.value() - whole.value()
     if offset * offset == radicand.value() { offset.abs() == root.value() }
-  } by {
-    size = (n.value() * denominator.value() - whole.value()).abs()
-    signed_square_keeps_order(root.value(), size)
-    signed_square_keeps_order(root.value() + 1, size)
   }
 
   if root.mul(root).compare(radicand) == 0 {
@@ -198,8 +194,6 @@ pub proof fn excess_falls(number: Surd, low: Int, high: Int) {
 
 pub proof fn whole_number_has_no_excess(number: Surd, n: Integer) {
   claim if number.is_exactly(n) { number.excess(n.value()) == 0 }
-
-  unfold number.excess(n.value())
 }
 
 // Returns -1, 0 or 1, as this number is less than, equal to or greater than `n`.

@@ -86,9 +86,6 @@ pub spec fn Beam.bent(self, f: Int) -> Beam {
 pub proof fn going_straight_keeps_image(beam: Beam, shown: Image, position: Int) {
   require beam.shows(shown)
   claim beam.moved_to(position).shows(shown)
-
-  unfold beam.shows(shown)
-  unfold beam.moved_to(position).shows(shown)
 }
 
 pub proof fn bending_moves_image(before: Beam, shown: Image, f: Int) {
@@ -96,9 +93,6 @@ pub proof fn bending_moves_image(before: Beam, shown: Image, f: Int) {
   claim before.bent(f).shows(shown.through(before.position, f))
 
   after = before.bent(f)
-  unfold before.shows(shown)
-  unfold shown.through(before.position, f)
-  unfold after.shows(shown.through(before.position, f))
   if shown is :at(position, height) {
     lead = (before.position - f) * position.bottom - position.top
     prove after.slope * position.bottom == -lead * before.slope
@@ -110,6 +104,4 @@ pub proof fn no_height_is_focus(beam: Beam, shown: Image) {
   require beam.shows(shown)
   claim (beam.height == 0)
     == (shown is :at(position, _) and position.top == beam.position * position.bottom)
-
-  unfold beam.shows(shown)
 }

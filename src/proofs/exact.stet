@@ -21,14 +21,11 @@ proof fn scaling_keeps_sign(a: Int, b: Int, r: Int, factor: Int) {
 
   signed_square_of_product(a, factor)
   signed_square_of_product(b, factor)
-  prove squared(a * factor, b * factor, r) == squared(a, b, r) * (factor * factor)
 }
 
 proof fn raising_keeps_sign(low: Int, high: Int, b: Int, r: Int) {
   require low <= high
   claim squared(low, b, r) <= squared(high, b, r)
-
-  signed_square_keeps_order(low, high)
 }
 
 // Scaled to the same multiple of the root, c + d√r is at least a + b√r.
@@ -38,7 +35,6 @@ proof fn larger_is_not_negative(a: Int, b: Int, c: Int, d: Int, r: Int) {
 
   scaling_keeps_sign(a, b, r, d.abs())
   scaling_keeps_sign(c, d, r, b.abs())
-  prove b * d.abs() == d * b.abs()
   raising_keeps_sign(a * d.abs(), c * b.abs(), d * b.abs(), r)
 }
 
@@ -49,9 +45,6 @@ proof fn opposite_roots_cancel(a: Int, b: Int, c: Int, d: Int, r: Int) {
 
   scaling_keeps_sign(a, b, r, -d)
   scaling_keeps_sign(c, d, r, b)
-  negating_flips_sign(c * b, d * b, r)
-  unfold squared(a * -d, b * -d, r)
-  unfold squared(-(c * b), -(d * b), r)
   signed_square_keeps_order(-(c * b), a * -d)
 }
 
@@ -59,13 +52,8 @@ proof fn sum_is_not_negative(a: Int, b: Int, c: Int, d: Int, r: Int) {
   require squared(a, b, r) >= 0, squared(c, d, r) >= 0
   claim squared(a + c, b + d, r) >= 0
 
-  if b == 0 {
-    prove a >= 0
-    raising_keeps_sign(c, a + c, d, r)
-  } else if d == 0 {
-    prove c >= 0
-    raising_keeps_sign(a, a + c, b, r)
-  } else {
+  // The sum is at least a multiple of one of the two.
+  if b != 0 and d != 0 {
     if b > 0 and d < 0 { opposite_roots_cancel(a, b, c, d, r) }
     if b < 0 and d > 0 { opposite_roots_cancel(c, d, a, b, r) }
     is_first = if (b > 0) == (d > 0) { a * d.abs() <= c * b.abs() } else { b.abs() >= d.abs() }
@@ -83,9 +71,6 @@ proof fn sum_sign(a: Int, b: Int, c: Int, d: Int, r: Int) {
 
   // Each number is the sum minus the other, and minus the sum is the sum of their negatives.
   sum_is_not_negative(a, b, c, d, r)
-  negating_flips_sign(a, b, r)
-  negating_flips_sign(c, d, r)
-  negating_flips_sign(a + c, b + d, r)
   if squared(a + c, b + d, r) == 0 {
     sum_is_not_negative(-(a + c), -(b + d), a, b, r)
     sum_is_not_negative(-(a + c), -(b + d), c, d, r)
@@ -113,13 +98,8 @@ proof fn plain_product_sign(a: Int, b: Int, c: Int, d: Int, r: Int) {
     squared(a * c + b * d * r, a * d + b * c, r) > 0
   }
 
-  signed_square_of_product(d, r)
-  prove squared(d * r, c, r) == squared(c, d, r) * r by {
-    unfold squared(d * r, c, r)
-    unfold squared(c, d, r)
-  }
+  prove squared(d * r, c, r) == squared(c, d, r) * r
 
-  mul_nonnegative(squared(c, d, r), r)
   scaling_keeps_sign(c, d, r, a)
   scaling_keeps_sign(d * r, c, r, b)
   sum_sign(c * a, d * a, d * r * b, c * b, r)
@@ -130,21 +110,15 @@ proof fn product_is_not_negative(a: Int, b: Int, c: Int, d: Int, r: Int) {
   claim squared(a * c + b * d * r, a * d + b * c, r) >= 0
 
   (whole_part, multiple) = (a * c + b * d * r, a * d + b * c)
-  unfold squared(a, b, r)
   if a >= 0 and b >= 0 {
     plain_product_sign(a, b, c, d, r)
-  } else if r == 0 {
-    unfold squared(c, d, r)
-    unfold squared(whole_part, multiple, r)
-    mul_nonnegative(a, c)
-  } else if squared(whole_part, multiple, r) < 0 {
+  } else if r > 0 and squared(whole_part, multiple, r) < 0 {
     // Multiplying by |a| + |b|√r turns a + b√r into a whole number that isn't negative.
     prove a * b < 0
-    negating_flips_sign(whole_part, multiple, r)
     plain_product_sign(a.abs(), b.abs(), -whole_part, -multiple, r)
     norm = squared(a, b, r)
-    prove a.abs() * -whole_part + b.abs() * -multiple * r == -(c * norm) by { cases a < 0 }
-    prove a.abs() * -multiple + b.abs() * -whole_part == -(d * norm) by { cases a < 0 }
+    prove a.abs() * -whole_part + b.abs() * -multiple * r == -(c * norm)
+    prove a.abs() * -multiple + b.abs() * -whole_part == -(d * norm)
     scaling_keeps_sign(c, d, r, norm)
     negating_flips_sign(c * norm, d * norm, r)
   }
@@ -161,7 +135,4 @@ spec fn difference(x: Exact, y: Exact) -> (Int, Int) {
 proof fn compares_by_difference(x: Exact, y: Exact, r: Int) {
   require x.has_radicand(r), y.has_radicand(r)
   claim x.compare(y) == squared(difference(x, y).0, difference(x, y).1, r).sign()
-
-  unfold x.compare(y)
-  root_is_unused(difference(x, y).0, difference(x, y).1, x.plus(y.neg()).radicand, r)
 }
