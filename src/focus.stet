@@ -30,6 +30,25 @@ pub spec fn is_on_screen(ray: Ray, layout: Layout) -> Bool {
   }
 }
 
+// Whether `blur` = 0 is the layout's own equation.
+pub spec fn is_blur_in(blur: Quadratic, layout: Layout) -> Bool {
+  any ray: Ray { ray.height == blur and is_on_screen(ray, layout) }
+}
+
+pub spec fn is_room_in(room: Distance?, layout: Layout) -> Bool {
+  every gap: Length { is_within(gap, room) == layout.has_room_for(gap.value()) }
+}
+
+pub proof fn no_blur_is_focus(ray: Ray, layout: Layout) {
+  require is_on_screen(ray, layout)
+  claim every gap: Length {
+    (ray.height.value(gap) == 0) == thin_lens.is_in_focus(layout.with_gap(gap.value()))
+  } by {
+    bench = layout.with_gap(gap.value())
+    thin_lens.no_height_is_focus(ray.beam(gap), thin_lens.image(bench, layout.steps.size))
+  }
+}
+
 // Whether the gap fits in the layout, and the textbook puts the last image on the screen.
 pub spec fn is_answer(gap: Length, layout: Layout) -> Bool {
   layout.has_room_for(gap.value()) and thin_lens.is_in_focus(layout.with_gap(gap.value()))

@@ -1,5 +1,7 @@
 // What the traced ray shows once every gap is known.
 
+part proofs/optics
+
 import big { Integer }
 import ./exact { Exact }
 import ./length { Length }
@@ -177,42 +179,16 @@ pub fn aperture_stops(stations: [Station]) -> List<Mount> {
   spec var chosen: List<Station> = []  // the stations of `stops`
   for at, station in stations {
     invariant stops == chosen.map(stop => stop.mount)
-    invariant if chosen.is_empty() {
-      fullest.value() == exact.whole(0)
-    } else {
-      fullest.value() == chosen[0].fill()
-    }
-
-    invariant every stop in chosen {
-      stations.has(stop) and stop.can_cut_light() and stop.fill().compare(fullest.value()) == 0
-    }
-
-    invariant every seen in stations[..at] {
-      if seen.can_cut_light() {
-        not chosen.is_empty()
-          and (fullest.value().compare(seen.fill()) > 0 or chosen.has(seen))
-          and fullest.value().compare(seen.fill()) >= 0
-      }
-    }
+    invariant are_fullest(chosen, fullest.value(), stations, at)
 
     :opening(diameter) = station.mount.part else continue
     if station.ray.height.sign() == 0 { continue }
 
     filled = station.ray.height.abs().mul(Surd.fraction(Integer.from_int(1), diameter))
-    prove filled.value() == station.fill()
-    proof exact.size_keeps_sign(station.ray.height.value(), diameter.value())
-    proof exact.order_reverses(filled.value(), fullest.value())
     order = filled.sub(fullest).sign()
-    prove order == filled.value().compare(fullest.value())
-
-    prove if chosen.is_empty() { order > 0 }
+    prove filled.value() == station.fill() and order == station.fill().compare(fullest.value())
+    proof next_opening(chosen, fullest.value(), stations, at)
     if order > 0 {
-      prove every seen in stations[..at] {
-        if seen.can_cut_light() { filled.value().compare(seen.fill()) > 0 }
-      } by {
-        exact.order_is_transitive(filled.value(), fullest.value(), seen.fill())
-      }
-
       stops.clear()
       spec chosen = []
       fullest = filled
@@ -224,19 +200,6 @@ pub fn aperture_stops(stations: [Station]) -> List<Mount> {
     }
   }
 
-  prove every stop in chosen {
-    every other in stations {
-      if other.can_cut_light() { stop.fill().compare(other.fill()) >= 0 }
-    }
-  } by {
-    exact.order_is_transitive(stop.fill(), fullest.value(), other.fill())
-  }
-
-  prove every station in stations {
-    if is_stop(station, stations) { chosen.has(station) }
-  } by {
-    exact.order_reverses(station.fill(), fullest.value())
-  }
-
+  proof fullest_are_stops(chosen, fullest.value(), stations)
   stops
 }

@@ -135,19 +135,32 @@ pub fn Rail.moved(self, slide: Slide, distance: Distance) -> Rail {
 
 // Moving the slide is the same as writing a length in place of the `?`, and there's room for just
 // those lengths that keep the parts in order.
-pub proof fn slide_follows_layout(layout: Layout, rail: Rail, slide: Slide?, gap: Int) {
+pub proof fn slide_follows_layout(layout: Layout, rail: Rail, slide: Slide?) {
   require layout.makes_sense(), Rail.of(layout) returns rail, Slide.of(layout) == slide
 
-  claim rail.with_gap(slide, gap) == layout.with_gap(gap)
-  claim if slide is some(moving) {
-    layout.has_room_for(gap)
-      == (gap >= 0 and if rail.room(moving) is some(most) { gap <= most.value() } else { true })
+  claim every gap: Length {
+    rail.with_gap(slide, gap.value()) == layout.with_gap(gap.value())
+  } by {
+    gap_moves_slide(layout, slide, gap.value())
   }
 
-  prove every count in 0..=layout.steps.size {
-    layout.reach(count, gap)
-      == layout.reach(count, 0)
-        + if slide is some(moving) and moving.first < count <= moving.end { gap } else { 0 }
+  claim every gap: Length {
+    if slide is some(moving) {
+      layout.has_room_for(gap.value())
+        == (gap.value() >= 0
+          and if rail.room(moving) is some(most) { gap.value() <= most.value() } else { true })
+    }
+  } by {
+    gap_moves_slide(layout, slide, gap.value())
+  }
+}
+
+proof fn gap_moves_slide(layout: Layout, slide: Slide?, gap: Int) {
+  require layout.makes_sense(), Slide.of(layout) == slide
+
+  claim every count in 0..=layout.steps.size {
+    shift = if slide is some(moving) and moving.first < count <= moving.end { gap } else { 0 }
+    layout.reach(count, gap) == layout.reach(count, 0) + shift
   }
 }
 

@@ -9,7 +9,6 @@ import ./optics { Finite, Image, Kind, Station }
 import ./rail { Mount, Rail, Slide, slide_follows_layout }
 import ./ray { Ray }
 import ./surd { Surd }
-import ./thin_lens
 
 const significant_digits = 3
 
@@ -167,14 +166,8 @@ pub fn Report.of(layout: Layout) -> Report {
     }
   }
 
-  // The equation that's solved is the layout's own, and so is the room for the gap.
   claim before focus.solve(blur, room) {
-    (any on_screen: Ray {
-      on_screen.height == blur and focus.is_on_screen(on_screen, layout)
-    })
-      and every gap: Length {
-        focus.is_within(gap, room) == layout.has_room_for(gap.value())
-      }
+    focus.is_blur_in(blur, layout) and focus.is_room_in(room, layout)
   }
 
   // A student is never told that there's no answer when there is one, and none is left out.
@@ -191,30 +184,14 @@ pub fn Report.of(layout: Layout) -> Report {
   }
 
   rail = Rail.of(layout)
-  prove every gap: Length {
-    rail.with_gap(Slide.of(layout), gap.value()) == layout.with_gap(gap.value())
-  } by {
-    slide_follows_layout(layout, rail, Slide.of(layout), gap.value())
-  }
-
+  proof slide_follows_layout(layout, rail, Slide.of(layout))
   slide = Slide.of(layout)
     else return Report { text: describe(rail, ray.follow(rail, none), no_gap()) }
 
   rays = ray.follow(rail, slide)
   on_screen = rays.last() else panic("an unknown gap has a part after it")
   room = rail.room(slide)
-  prove every gap: Length {
-    on_screen.leaves(layout.with_gap(gap.value()), layout.steps.size - 1, gap)
-      and focus.is_within(gap, room) == layout.has_room_for(gap.value())
-      and (on_screen.height.value(gap) == 0) == thin_lens.is_in_focus(layout.with_gap(gap.value()))
-  } by {
-    slide_follows_layout(layout, rail, slide, gap.value())
-    thin_lens.no_height_is_focus(
-      on_screen.beam(gap),
-      thin_lens.image(layout.with_gap(gap.value()), layout.steps.size),
-    )
-  }
-
+  proof focus.no_blur_is_focus(on_screen, layout)
   reason = match focus.solve(on_screen.height, room) {
     :gaps(gaps) => return Report { text: describe_answers(rail, slide, rays, gaps) }
     :every_gap => {
