@@ -108,12 +108,10 @@ pub proof fn order_is_transitive(x: Exact, y: Exact, z: Exact) {
   }
 
   r = if x.multiple != 0 { x.radicand } else if y.multiple != 0 { y.radicand } else { z.radicand }
-
-  // x - z is the sum of x - y and y - z.
   compares_by_difference(x, y, r)
   compares_by_difference(y, z, r)
-  compares_by_difference(x, z, r)
   if x.compare(y) >= 0 and y.compare(z) >= 0 {
+    // x - z is the sum of x - y and y - z.
     ((a, b), (c, d), (e, f)) = (difference(x, y), difference(y, z), difference(x, z))
     weighted_sum_sign(a, b, z.denominator, c, d, x.denominator, r)
     prove a * z.denominator + c * x.denominator == e * y.denominator
@@ -131,7 +129,6 @@ pub proof fn signs_follow_arithmetic(x: Exact, y: Exact) {
   claim x.times(y).sign() >= 0
 
   r = if x.multiple == 0 { y.radicand } else { x.radicand }
-  root_is_unused(x.whole, x.multiple, x.radicand, r)
   weighted_sum_sign(x.whole, x.multiple, y.denominator, y.whole, y.multiple, x.denominator, r)
   product_is_not_negative(x.whole, x.multiple, y.whole, y.multiple, r)
 }
@@ -150,11 +147,6 @@ pub proof fn conjugate_divides(x: Exact, y: Exact, inverse: Exact) {
 pub proof fn unscaling_is_undone(x: Exact, scale: Int, target: Exact) {
   require scale != 0, x.is_same(target)
   claim x.times(fraction(1, scale)).times(whole(scale)).is_same(target)
-}
-
-pub proof fn size_keeps_sign(x: Exact, divisor: Int) {
-  require divisor > 0
-  claim x.abs().times(fraction(1, divisor)).sign() == x.sign().abs()
 }
 
 pub proof fn same_fraction(x: Exact, y: Exact, top: Int, bottom: Int) {

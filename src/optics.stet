@@ -104,7 +104,6 @@ pub proof fn image_is_textbooks(
   }
 
   beam = traced.beam(micrometers)
-  unfold beam.shows(textbook)
   ray.crossing_is_beam(traced, gap, micrometers, lens)
   slope = lens.slope.value()
   exact.same_fraction(slope, slope, beam.slope, beam.scale)
@@ -186,7 +185,6 @@ pub fn aperture_stops(stations: [Station]) -> List<Mount> {
 
     filled = station.ray.height.abs().mul(Surd.fraction(Integer.from_int(1), diameter))
     order = filled.sub(fullest).sign()
-    prove filled.value() == station.fill() and order == station.fill().compare(fullest.value())
     proof next_opening(chosen, fullest.value(), stations, at)
     if order > 0 {
       stops.clear()

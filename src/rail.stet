@@ -150,8 +150,6 @@ pub proof fn slide_follows_layout(layout: Layout, rail: Rail, slide: Slide?) {
         == (gap.value() >= 0
           and if rail.room(moving) is some(most) { gap.value() <= most.value() } else { true })
     }
-  } by {
-    gap_moves_slide(layout, slide, gap.value())
   }
 }
 

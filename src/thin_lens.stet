@@ -95,7 +95,6 @@ pub proof fn bending_moves_image(before: Beam, shown: Image, f: Int) {
   after = before.bent(f)
   if shown is :at(position, height) {
     lead = (before.position - f) * position.bottom - position.top
-    prove after.slope * position.bottom == -lead * before.slope
     if lead == 0 { prove after.slope == 0 } else { prove after.slope != 0 }
   }
 }

@@ -2,10 +2,6 @@
 
 part of exact
 
-proof fn root_is_unused(a: Int, b: Int, r: Int, other: Int) {
-  claim if b == 0 or r == other { squared(a, b, r) == squared(a, b, other) }
-}
-
 proof fn negating_flips_sign(a: Int, b: Int, r: Int) {
   claim squared(-a, -b, r) == -squared(a, b, r)
 }

@@ -30,11 +30,6 @@ proof fn next_opening(chosen: [Station], fullest: Exact, stations: [Station], at
     else => are_fullest(chosen, fullest, stations, at + 1)
   }
 
-  if next.mount.part is :opening(diameter) {
-    exact.size_keeps_sign(next.ray.height.value(), diameter.value())
-  }
-
-  prove next.fill().sign() == 1
   exact.order_reverses(next.fill(), fullest)
   prove -1 <= next.fill().compare(fullest) <= 1
   if next.fill().compare(fullest) > 0 {
