@@ -117,6 +117,9 @@ fn describe(rail: Rail, rays: [Ray], gap: Surd) -> Text {
 fn describe_answers(closed: Rail, slide: Slide, rays: [Ray], gaps: [Surd]) -> Text {
   proved require every gap in gaps { focus.is_possible(gap, closed.room(slide)) }
 
+  // The light is described at an exact answer, and never at its rounding.
+  claim before stations_of(_, _, used) { gaps.has(used) }
+
   count = if gaps.size == 1 { "One gap brings" } else { "Two gaps bring" }
   var text = "{count} the screen into focus.\n"
   for gap in gaps {
@@ -169,6 +172,8 @@ pub fn Report.of(layout: Layout) -> Report {
   claim before focus.solve(blur, room) {
     focus.is_blur_in(blur, layout) and focus.is_room_in(room, layout)
   }
+
+  claim before describe_answers(_, _, _, gaps) { focus.solve returned :gaps(gaps) }
 
   // A student is never told that there's no answer when there is one, and none is left out.
   claim before describe_answers(_, _, _, gaps) {
