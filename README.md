@@ -45,10 +45,22 @@ The arithmetic is exact, square roots included, and numbers are only rounded to 
 
 **Proved:**
 - A solved gap is never negative, before or after rounding, and never moves one part past another.
-- The solver's answers are exactly those roots of the focus equation that fit on the rail, so neither of two is dropped. Getting that equation, and the room on the rail, from the line is only tested.
-- Converting gaps to rail positions and back gives the same layout. Reading and printing the line's text are only tested.
-- Each single step of the traced ray is right: it goes straight across a gap, and obeys the thin-lens equation at a lens.
+- The equation that's solved is the line's own: it's the one that the thin-lens equation gives, lens by lens, with the gap written in place of the `?`. The room for the gap is just what keeps the line's parts in order.
+- The answers are exactly those roots of that equation that fit, so neither of two is dropped. That's by the usual count of a quadratic's roots. Without relying on the count, no gap of a whole 0.001 mm that fits and is in focus is ever left out, or met with "No gap".
+- The traced ray follows the whole line, and each image is worked out from it at the exact gap.
+- An image's position and magnification, and whether it's at infinity, are just what the thin-lens equation gives, if the line has no `?` or the answer isn't marked "(rounded)". For a rounded answer, that last comparison is only tested.
+- The limiting openings are just those that the ray fills the most, ties included. There's always one, unless the ray meets the axis at every opening.
+- Adding, subtracting, multiplying, dividing and comparing are exact, square roots included.
+- Converting gaps to rail positions and back gives the same layout.
+- A line is refused if it has a second `?`, a `?` with no screen, or a part after the screen.
 
-**Tested,** by examples and against a separate textbook model on generated benches: each printed image's position, size and kind, which images are at infinity, which opening limits the light, and that the printed answers are just the gaps that are in focus. The refusal of mistyped lines is tested too.
+The proofs stop at the numbers. They don't cover reading them from the line, or which of them go where in the report, and how they're printed there.
 
-**Checked on every call:** the whole-number square root, which those proofs rely on.
+**Tested,** by examples, and by comparing whole reports, digit for digit, with a separate textbook model on generated benches:
+- Every printed number, and how many places it has.
+- Each image's height, its kind and which way up it is, the line that names the limiting opening, and the line about the screen.
+- What's reported when no gap, or every gap, is in focus.
+
+Those benches have a `?` in each place or none, answers with square roots, held parts, object heights, objects away from 0, fractions of a millimeter and huge lengths. Other tests cover reading and printing a line, that a good line is accepted, and the reason that a mistyped one is given.
+
+**Checked on every call,** where a failure would stop the program and not give a wrong answer: the whole-number square root, that the equation is at most quadratic, that numbers which are combined have the same root, and that no denominator is 0.
