@@ -121,6 +121,16 @@ expect report("O 100 L+100 80 A12 ? S") == """
 
   """
 
+// Sliding an opening moves no image, so those of the held lenses after it are known.
+expect row("O ? A5 L+100@100 200 S", "L+") == "L+100@100 infinity"
+expect row("O ? A5 L+100@150 S@460", "L+") == "L+100@150 450 +300 -2 inverted, real"
+
+// Nor does sliding a telescope along parallel light, though sliding one lens does.
+expect row("O 100 L+100 ? L+50 75 L+25 L+80@400 70 S", "L+80")
+  == "L+80@400 480 +80 0.4 upright, real"
+
+expect row("O 100 L+100 ? L+500 L+80@400 700 S", "L+80") == "no row"
+
 // An opening after the unknown gap may or may not be the stop, so nothing is said.
 expect stop(each("O 150 L+100 ? A12 S@460", "O 150 L+100 0 A1 ? A12 S@460")) == "no line"
 
