@@ -8,6 +8,15 @@ pub data Lens { position: Number, focal_length: Number }
 // The object is 1 high.
 pub type Image = at(position: Number, height: Number) | infinity(angle: Number)
 
+pub fn Image.is_same(self, other: Image) -> Bool {
+  match self {
+    :at(position, height) => other is :at(other_position, other_height)
+      and position.is_same(other_position)
+      and height.is_same(other_height)
+    :infinity(angle) => other is :infinity(other_angle) and angle.is_same(other_angle)
+  }
+}
+
 pub fn image_through(object_position: Number, lenses: [Lens]) -> Image {
   var image = Image.at(object_position, number(1))
   for lens in lenses {

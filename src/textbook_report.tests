@@ -77,15 +77,16 @@ fn Bench.image_row(self, at: Size) -> Text {
   "{row} {if magnification.sign() < 0 { "inverted" } else { "upright" }}, {kind}"
 }
 
-fn Bench.image_table(self, count: Size) -> Text {
-  if @lenses(count).is_empty() { return "There's no lens, so there's no image.\n" }
+fn Bench.lenses_among(self, first: Size, end: Size) -> List<Size> {
+  List.filled_by(end - first, at => Size(first + at)).filter(at => @parts[at].part is :lens(_))
+}
+
+fn Bench.image_table(self, lenses: [Size]) -> Text {
+  if lenses.is_empty() { return "There's no lens, so there's no image.\n" }
 
   height = if @height is none { "" } else { " Height" }
   var text = "Lens Image at From lens Magnification{height} Kind\n"
-  for at in 0..count {
-    if @parts[at].part is :lens(_) { text.add("{@image_row(at)}\n") }
-  }
-
+  for at in lenses { text.add("{@image_row(at)}\n") }
   text
 }
 
@@ -134,7 +135,7 @@ fn Bench.layout_lines(self) -> Text {
 }
 
 fn Bench.light_lines(self) -> Text {
-  "{@image_table(@parts.size)}\n{@stop_line()}{@screen_line()}"
+  "{@image_table(@lenses_among(0, @parts.size))}\n{@stop_line()}{@screen_line()}"
 }
 
 pub fn Bench.report(self) -> Text { "{@layout_lines()}\n{@light_lines()}" }
@@ -195,16 +196,27 @@ fn Puzzle.answer(self, gap: Number) -> Text {
   "? = {gap.printed()} mm{rounding}\n{layout}\n{@at(gap).light_lines()}"
 }
 
-// Says only what the unknown gap can't change. So the next lens is put as far off as it can be,
-// which is past any image of these benches if nothing holds it back.
+fn Puzzle.is_image_fixed(self, lens: Size) -> Bool {
+  closed = @closed.image_after(lens + 1)
+  [1, 2, 7].all(gap => @at(number(gap)).image_after(lens + 1).is_same(closed))
+}
+
+// Has every lens that stays put, unless the unknown gap changes its image. The next lens is put as
+// far off as it can be, which is past any image of these benches if nothing holds it back.
 fn Puzzle.no_answer(self, would_focus: Bool) -> Text {
   too_long = @room().map(most => ", or more than {most.printed()} mm") else ""
   reason = if would_focus { ": it would have to be negative{too_long}" } else { "" }
   var text = "No gap brings the screen into focus{reason}.\n"
 
   widest = @at(@room() else number(Int.max_value()).times(number(Int.max_value())))
-  if not widest.lenses(@first).is_empty() {
-    text.add("\nBefore the unknown gap:\n{widest.image_table(@first)}")
+  before = widest.lenses_among(0, @first)
+  if not before.is_empty() {
+    text.add("\nBefore the unknown gap:\n{widest.image_table(before)}")
+  }
+
+  after = widest.lenses_among(@end, widest.parts.size).filter(lens => @is_image_fixed(lens))
+  if not after.is_empty() {
+    text.add("\nAfter the unknown gap, however long it is:\n{widest.image_table(after)}")
   }
 
   last_opening = widest.parts.find_last_where(placed => placed.part is :opening(_))
