@@ -28,4 +28,4 @@
 - An image that the light would only reach after the next lens is called a "virtual object for the next lens", and one that's exactly at its own lens is "on the lens". Openings and the screen don't change an image's kind.
 - Lenses and the screen are taken to be wide enough never to limit the light. Nor does an opening that's exactly at the object or at an image. Openings that tie are all named.
 - If every gap is in focus, as when the light crosses it in parallel, the report says so and shows a gap of 0 as an example.
-- If no gap is, the report still has the images formed before the `?`, and names the limiting opening if none comes after it. The last of those images is called a virtual object only if the next lens has to be in front of it, however wide the gap.
+- If no gap is, the report still has the images formed before the `?`, and those of held lenses after it that the gap can't change. It names the limiting opening if none comes after the `?`. The last image before the `?` is called a virtual object only if the next lens has to be in front of it, however wide the gap.

@@ -75,6 +75,17 @@ fn Ray.refract(edit self, focal_length: FocalLength) {
   @scale = @scale.mul(focal_length)
 }
 
+// Whether it's the same ray, however long the unknown gap is.
+pub fn Ray.is_fixed(self) -> Bool {
+  claim if result {
+    every a: Length {
+      every b: Length { @beam(a) == @beam(b) }
+    }
+  }
+
+  @position.degree() == 0 and @height.degree() == 0 and @slope.degree() == 0
+}
+
 // Whether this ray is at the bench's part `at`, and shows the image that the textbook has there.
 pub spec fn Ray.leaves(self, bench: Bench, at: Int, gap: Length) -> Bool {
   0 <= at < bench.parts.size

@@ -88,8 +88,10 @@ fn stop_line(stations: [Station]) -> Text {
   }
 }
 
+fn has_lens(stations: [Station]) -> Bool { stations.any(station => station.mount.part is :lens(_)) }
+
 // With no lens, the light comes straight from the object.
-fn screen_line(screen: Station, has_lens: Bool) -> Text {
+fn screen_line(screen: Station, has_image: Bool) -> Text {
   distance = screen.ray.distance_to_axis()
     else return "The screen is out of focus: the last image is at infinity.\n"
   if distance.sign() == 0 { return "The screen is in focus.\n" }
@@ -98,7 +100,7 @@ fn screen_line(screen: Station, has_lens: Bool) -> Text {
   if shown.is_zero() { return "The screen is in focus, to the nearest 0.001 mm.\n" }
 
   side = if shown.negative { "before" } else { "beyond" }
-  source = if has_lens { "the last image" } else { "the object" }
+  source = if has_image { "the last image" } else { "the object" }
   "The screen is out of focus: {source} is {length.text(shown.abs())} mm {side} it.\n"
 }
 
@@ -108,7 +110,7 @@ fn describe(rail: Rail, rays: [Ray], gap: Surd) -> Text {
   var text = "Gaps: {rail.as_gaps().text()}\nRail: {rail.as_positions().text()}\n\n"
   text.add("{image_table(stations, rail.object)}\n{stop_line(stations)}")
   if stations.last() is some(last) and last.mount.part is :screen {
-    text.add(screen_line(last, stations.any(station => station.mount.part is :lens(_))))
+    text.add(screen_line(last, has_lens(stations)))
   }
 
   text
@@ -139,17 +141,23 @@ fn farthest_next_lens(slide: Slide, closed: Rail) -> Surd? {
   Surd.of(lens.position)
 }
 
-// Says what's true however long the unknown gap is, which often shows why it has no answer.
-fn describe_before(slide: Slide, closed: Rail, rays: [Ray]) -> Text {
-  stations = stations_of(closed.mounts[..slide.first], rays, no_gap())
+// Says what's known without the unknown gap, which often shows why it has no answer.
+fn describe_unsolved(slide: Slide, closed: Rail, rays: [Ray]) -> Text {
+  stations = stations_of(closed.mounts, rays, no_gap())
+  (earlier, held) = (stations[..slide.first], stations[slide.end..])
   var text = ""
-  if stations.any(station => station.mount.part is :lens(_)) {
-    images = image_table(stations, closed.object, farthest_next_lens(slide, closed))
+  if has_lens(earlier) {
+    images = image_table(earlier, closed.object, farthest_next_lens(slide, closed))
     text.add("\nBefore the unknown gap:\n{images}")
   }
 
+  // The slide may leave the light as it is, as when it has only openings.
+  if has_lens(held) and rays[slide.end].is_fixed() {
+    text.add("\nAfter the unknown gap, however long it is:\n{image_table(held, closed.object)}")
+  }
+
   if not closed.mounts[slide.first..].any(mount => mount.part is :opening(_)) {
-    text.add("\n{stop_line(stations)}")
+    text.add("\n{stop_line(earlier)}")
   }
 
   text
@@ -212,7 +220,7 @@ pub fn Report.of(layout: Layout) -> Report {
   }
 
   Report {
-    text: "No gap brings the screen into focus{reason}.\n{describe_before(slide, rail, rays)}",
+    text: "No gap brings the screen into focus{reason}.\n{describe_unsolved(slide, rail, rays)}",
     has_no_answer: true,
   }
 }

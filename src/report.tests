@@ -127,7 +127,7 @@ expect row("O ? A5 L+100@150 S@460", "L+") == "L+100@150 450 +300 -2 inverted, r
 
 // Nor does sliding a telescope along parallel light, though sliding one lens does.
 expect row("O 100 L+100 ? L+50 75 L+25 L+80@400 70 S", "L+80")
-  == "L+80@400 480 +80 0.4 upright, real"
+  == "L+80@400 480 +80 1.6 upright, real"
 
 expect row("O 100 L+100 ? L+500 L+80@400 700 S", "L+80") == "no row"
 
