@@ -103,6 +103,7 @@ pub fn solve(blur: Quadratic, room: Distance?) -> Focus {
 // Rounds a solved gap to the micrometer, which is how it's shown.
 pub fn shown(gap: Surd, room: Distance?) -> Length {
   proved require is_possible(gap, room)
+  claim gap.rounds_to(result.value())
   claim result.value() >= 0
   claim if room is some(most) { result.value() <= most.value() }
 

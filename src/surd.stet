@@ -233,14 +233,37 @@ pub fn Surd.floor(self) -> Integer {
   division.quotient
 }
 
+// This has the same sign as the number minus `halves` / 2.
+spec fn Surd.excess_over_halves(self, halves: Int) -> Int {
+  signed_square(2 * @whole.value() - halves * @denominator.value())
+    + signed_square(2 * @multiple.value()) * @radicand.value()
+}
+
+// Whether no whole number is nearer to this than `n` is.
+pub spec fn Surd.rounds_to(self, n: Int) -> Bool {
+  opaque
+
+  @excess_over_halves(2 * n - 1) >= 0 and @excess_over_halves(2 * n + 1) <= 0
+}
+
+proof fn halves_agree(number: Surd, n: Int) {
+  claim number.excess_over_halves(2 * n) == 4 * number.excess(n)
+  claim number.excess_over_halves(2 * n - 1) > number.excess_over_halves(2 * n)
+  claim number.excess_over_halves(2 * n) > number.excess_over_halves(2 * n + 1)
+}
+
 // Returns the nearest whole number, and rounds a half away from 0.
 pub fn Surd.rounded(self) -> Integer {
+  claim @rounds_to(result.value())
+
   // It's less than 1 from the number, so it never rounds past a whole number.
   claim @excess(result.value() - 1) > 0 and @excess(result.value() + 1) < 0
 
   below = @floor()
   proof excess_falls(self, below.value() - 1, below.value())
   proof excess_falls(self, below.value() + 1, below.value() + 2)
+  proof halves_agree(self, below.value())
+  proof halves_agree(self, below.value() + 1)
   if @compare(below) == 0 { return below }
 
   doubled = Surd { ..self, whole: @whole.mul_int(2), multiple: @multiple.mul_int(2) }
