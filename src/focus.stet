@@ -1,5 +1,6 @@
 // Solves for the unknown gap that brings the screen into focus.
 
+import ./exact
 import ./layout { Layout }
 import ./length { Distance, Length }
 import ./quadratic { Quadratic }
@@ -68,6 +69,13 @@ pub fn solve(blur: Quadratic, room: Distance?) -> Focus {
     1 <= gaps.size <= 2 and every gap in gaps { is_possible(gap, room) and blur.is_zero_at(gap) }
   }
 
+  claim if result is :every_gap {
+    every x: Length { blur.value(x) == 0 }
+  }
+
+  // No answer is given twice.
+  claim if result is :gaps(gaps) and gaps.size == 2 { gaps[0].differs_from(gaps[1]) }
+
   // No answer is left out.
   claim if not blur.is_zero() {
     every root in blur.roots() {
@@ -98,6 +106,24 @@ pub fn solve(blur: Quadratic, room: Distance?) -> Focus {
 
   gaps = roots.filter(root => fits(root, room))
   if gaps.is_empty() { :no_fit } else { :gaps(gaps) }
+}
+
+// A solved gap that's a whole number of micrometers is an answer by the textbook.
+pub proof fn whole_root_is_answer(gap: Surd, x: Length, ray: Ray, room: Distance?, layout: Layout) {
+  require is_on_screen(ray, layout), is_room_in(room, layout)
+  require ray.height.is_zero_at(gap), is_possible(gap, room), gap.is_exactly(x)
+
+  claim is_answer(x, layout)
+
+  no_blur_is_focus(ray, layout)
+  quadratic.values_agree(ray.height, gap, x)
+  at_gap = ray.height.exact_value(gap.value())
+  exact.same_fraction(at_gap, at_gap, ray.height.value(x), 1)
+  prove ray.height.value(x) == 0
+  surd.whole_number_has_no_excess(gap, x)
+  surd.excess_falls(gap, x.value(), 0)
+  if room is some(most) { surd.excess_falls(gap, most.value(), x.value()) }
+  prove is_within(x, room)
 }
 
 // Rounds a solved gap to the micrometer, which is how it's shown.

@@ -9,6 +9,7 @@ import ./optics { Finite, Image, Kind, Station }
 import ./rail { Mount, Rail, Slide, slide_follows_layout }
 import ./ray { Ray }
 import ./surd { Surd }
+import ./thin_lens
 
 const significant_digits = 3
 
@@ -134,6 +135,17 @@ fn describe_answers(closed: Rail, slide: Slide, rays: [Ray], gaps: [Surd]) -> Te
   text
 }
 
+fn describe_every_gap(closed: Rail, slide: Slide, rays: [Ray]) -> Text {
+  range = if closed.room(slide) is some(most) {
+    "from 0 to {length.text(most)} mm"
+  } else {
+    "of 0 or more"
+  }
+
+  example = "For example, ? = 0 mm\n{describe(closed, rays, no_gap())}"
+  "Every gap {range} brings the screen into focus.\n\n{example}"
+}
+
 // Returns how far along the rail the first lens after the unknown gap can be, if there's a limit.
 fn farthest_next_lens(slide: Slide, closed: Rail) -> Surd? {
   widest = closed.moved(slide, try closed.room(slide))
@@ -170,6 +182,12 @@ pub data Report { text: Text, has_no_answer: Bool = false }
 pub fn Report.of(layout: Layout) -> Report {
   proved require layout.makes_sense()
 
+  // A line is only refused if its parts are out of order, and its `?` is never passed over.
+  claim succeeds == layout.has_room_for(0)
+  claim if succeeds and Slide.of(layout) is not none and not result.has_no_answer {
+    describe_answers called or describe_every_gap called
+  }
+
   // Whatever is said of the light comes from the trace of this layout.
   claim before stations_of(_, rays, _) {
     every gap: Length {
@@ -182,6 +200,19 @@ pub fn Report.of(layout: Layout) -> Report {
   }
 
   claim before describe_answers(_, _, _, gaps) { focus.solve returned :gaps(gaps) }
+
+  // A student is never given a gap that leaves the screen out of focus.
+  claim before describe_answers(_, _, _, gaps) {
+    every x: Length {
+      every gap in gaps {
+        if gap.is_exactly(x) { focus.is_answer(x, layout) }
+      }
+    }
+  }
+
+  claim before describe_every_gap(_, _, _) {
+    every gap: Length { thin_lens.is_in_focus(layout.with_gap(gap.value())) }
+  }
 
   // A student is never told that there's no answer when there is one, and none is left out.
   claim before describe_answers(_, _, _, gaps) {
@@ -206,12 +237,18 @@ pub fn Report.of(layout: Layout) -> Report {
   room = rail.room(slide)
   proof focus.no_blur_is_focus(on_screen, layout)
   reason = match focus.solve(on_screen.height, room) {
-    :gaps(gaps) => return Report { text: describe_answers(rail, slide, rays, gaps) }
-    :every_gap => {
-      range = if room is some(most) { "from 0 to {length.text(most)} mm" } else { "of 0 or more" }
-      example = "For example, ? = 0 mm\n{describe(rail, rays, no_gap())}"
-      return Report { text: "Every gap {range} brings the screen into focus.\n\n{example}" }
+    :gaps(gaps) => {
+      prove every x: Length {
+        every gap in gaps {
+          if gap.is_exactly(x) { focus.is_answer(x, layout) }
+        }
+      } by {
+        focus.whole_root_is_answer(gap, x, on_screen, room, layout)
+      }
+
+      return Report { text: describe_answers(rail, slide, rays, gaps) }
     }
+    :every_gap => return Report { text: describe_every_gap(rail, slide, rays) }
     :no_fit => match room {
       some(most) => ": it would have to be negative, or more than {length.text(most)} mm"
       none => ": it would have to be negative"
