@@ -28,6 +28,15 @@ pub data Blank {}
 
 type Word = object(Object) | spacing(Spacing) | part(Part, mark: Distance?)
 
+// The words that a step is written as.
+spec fn words_of(step: Step) -> [Word] {
+  if step.spacing is :mark(position) {
+    [:part(step.part, some(position))]
+  } else {
+    [:spacing(step.spacing), :part(step.part, none)]
+  }
+}
+
 fn read_length(text: Str) -> Length {
   length.read(text) catch e {
     fail match e {
@@ -44,7 +53,8 @@ fn read_distance(text: Str) -> Distance {
 fn read_extent(text: Str) -> Extent { Extent.of(read_length(text)) else fail Problem.no_extent }
 
 fn read_word(text: Str) -> Word {
-  claim if succeeds and result is :spacing(:unknown) { text == "?" }
+  claim (succeeds and result is :spacing(:unknown)) == (text == "?")
+  claim if succeeds { result is not :spacing(:mark(_)) }
 
   if text == "?" { return :spacing(:unknown) }
   if text.get(0) is some('0'..='9' | '+' | '-' | '.') { return :spacing(:gap(read_distance(text))) }
@@ -68,6 +78,7 @@ fn read_word(text: Str) -> Word {
 
 // The steps that have been read, and a gap that's still waiting for its part.
 type Draft { steps: List<Step> = [], waiting: Spacing? = none }
+  claim @waiting is not some(:mark(_))
   claim every at, step in @steps { step.part is not :screen or at == @steps.size - 1 }
   claim every at, step in @steps {
     if step.spacing is :unknown {
@@ -76,11 +87,19 @@ type Draft { steps: List<Step> = [], waiting: Spacing? = none }
     }
   }
 
+spec fn Draft.words(self) -> [Word] {
+  @steps.flat_map(step => words_of(step))
+    + if @waiting is some(spacing) { [:spacing(spacing)] } else { [] }
+}
+
 fn Draft.has_screen(self) -> Bool { @steps.last()?.part is some(:screen) }
 
 fn Draft.has_unknown(self) -> Bool { @steps.any(step => step.spacing is :unknown) }
 
 fn Draft.add(edit self, word: Word) {
+  proved require word is not :spacing(:mark(_))
+  claim if succeeds { @words() == (old self).words() + [word] }
+
   if @has_screen() { fail Problem.past_screen }
 
   match word {
@@ -108,6 +127,14 @@ fn mistake(words: [Str], at: Int, problem: Problem) -> Mistake {
 pub fn parse(line: Str) -> Layout {
   claim if succeeds { result.makes_sense() }
 
+  // The layout is the whole line: no word is dropped, changed or made up.
+  claim if succeeds {
+    (typed, kept) = (line.words().list(), result.steps.flat_map(step => words_of(step)))
+    typed.size == 1 + kept.size
+      and read_word(typed[0]) returns :object(result.object)
+      and every at, word in kept { read_word(typed[at + 1]) returns word }
+  }
+
   words = line.words().list()
   first = words.first() else fail Blank {}
   first_word = read_word(first) catch problem { fail mistake(words, 0, problem) }
@@ -116,6 +143,8 @@ pub fn parse(line: Str) -> Layout {
   var draft = Draft {}
   for at in 1..words.size {
     invariant if draft.has_unknown() or draft.waiting is some(:unknown) { words.has("?") }
+    invariant draft.words().size == at - 1
+    invariant every done, word in draft.words() { read_word(words[done + 1]) returns word }
 
     draft.add(read_word(words[at])) catch problem { fail mistake(words, at, problem) }
   }
