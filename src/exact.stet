@@ -108,6 +108,8 @@ pub proof fn order_is_transitive(x: Exact, y: Exact, z: Exact) {
   }
 
   r = if x.multiple != 0 { x.radicand } else if y.multiple != 0 { y.radicand } else { z.radicand }
+
+  // Each comparison is the sign of a difference.
   compares_by_difference(x, y, r)
   compares_by_difference(y, z, r)
   if x.compare(y) >= 0 and y.compare(z) >= 0 {

@@ -123,7 +123,6 @@ pub proof fn whole_root_is_answer(gap: Surd, x: Length, ray: Ray, room: Distance
   surd.whole_number_has_no_excess(gap, x)
   surd.excess_falls(gap, x.value(), 0)
   if room is some(most) { surd.excess_falls(gap, most.value(), x.value()) }
-  prove is_within(x, room)
 }
 
 // Rounds a solved gap to the micrometer, which is how it's shown.

@@ -172,7 +172,7 @@ pub proof fn crossing_is_beam(ray: Ray, gap: Surd, n: Length, crossing: Crossing
   // Each quadratic has the same value at the gap, whichever way that's written.
   quadratic.values_agree(ray.position, gap, n)
   quadratic.values_agree(ray.height, gap, n)
-  quadratic.values_agree(ray.slope, gap, n)
+  quadratic.values_agree(ray.slope, gap, n)  // The prover can find this one by itself.
   exact.same_fraction(
     crossing.position.value(),
     ray.position.exact_value(x),
