@@ -201,7 +201,7 @@ pub fn Report.of(layout: Layout) -> Report {
 
   claim before describe_answers(_, _, _, gaps) { focus.solve returned :gaps(gaps) }
 
-  // A student is never given a gap that leaves the screen out of focus.
+  // A gap of whole micrometers is only given if it brings the screen into focus.
   claim before describe_answers(_, _, _, gaps) {
     every x: Length {
       every gap in gaps {
