@@ -2,12 +2,7 @@
 
 ## Open questions about the spec
 
-- **When do two answers exist?** If every other gap is fixed, the condition for focus is linear in the unknown gap, so it can't have exactly two answers. Two exist when a lens slides between an object and a screen that both stay put. So a line may hold a part at a rail position, as in `O ? L+100 S@450`. There's still one `?`, and the gap before the held part is whatever is left.
-- **How big is the object?** The spec's line doesn't say, so a size is given as a magnification. `O20` gives the object a height, and then each image has one too.
-- **Which opening "limits the light"?** It's taken to be the aperture stop: the opening that passes the narrowest cone of rays from the point where the object meets the axis. `A12` is 12 mm in diameter.
-- **Is 0.001 mm fine enough for a solved gap?** A strong magnification also magnifies the rounding. `O ? L+10 2000 S` gives `10.05 mm (rounded)`, and typing that back in puts the image 10 mm beyond the screen. Two answers that are very close can also print the same. The alternative is to print, and accept, more places.
-- **What should a line with no answer show?** It has no `Gaps` or `Rail` line, and says nothing of the limiting opening if any opening comes after the `?`, even the only one, as in `O 150 L+100 ? A12 S@460`. The alternative is a full report for an example gap of 0, as when every gap is in focus.
-- **With no answer, is an image "real" if that depends on the gap?** In `O 150 L+100 ? L+50 50 S`, the first image is called real, though the second lens would be in front of it for any gap under 300 mm. The alternative is a fifth kind, such as "real, unless the next lens comes first".
+There are none.
 
 ## Rules that must always hold
 
@@ -18,17 +13,30 @@
 5. The opening that's named is the one that really cuts off the light first, even if it isn't the smallest.
 6. Converting my whole-millimeter gaps to rail positions and back gives me the same layout.
 7. A line that I mistyped is refused with the reason, and nothing is guessed.
+8. A beam as wide as "Beam in", before rounding, gets through every opening, and no wider one does. If it leaves parallel, its width in over its width out is the angular magnification's size.
+9. Infinity is exact: images and solved gaps are what the thin-lens equation gives for parallel light.
+10. `Gaps` and `Rail` lines with `inf` type back in as the same layout.
 
 ## Other rules that a user would notice
 
-- Letters may be lower case, and a focal length with no sign is positive.
+- Letters may be in either case, `inf` included, and a focal length with no sign is positive. `inf` is printed in lower case.
+- `inf` is refused anywhere but as the object's or the screen's position, and so is `-inf` or `+inf`. A layout that has `inf` and no lens is refused, and so is any gap before `S@inf`, even 0.
+- A line has one `?`. It can only have two answers if a later part is held at a rail position, as in `O ? L+100 S@450`, and the gap before that part is whatever is left. `S@inf` holds nothing back.
 - A length with a nonzero fourth decimal place is refused, and not rounded. Nothing limits how large one is.
-- Rail positions count from the object unless it has its own, as in `O@50`. A part's can't be negative, though an image's can.
-- Results are rounded to 0.001, with halves going away from 0. A magnification or a height gets more places if it needs them for three significant digits.
-- A solved gap that had to be rounded is marked "(rounded)". The images are for the exact gap, so typing the rounded line back in may leave the screen out of focus.
-- A magnification is from the object, through every lens so far. A height is always positive, and the row says which way up the image is.
+- Rail positions count from the object unless it has its own, as in `O@50`. After `O@inf`, the first gap counts from the rail's 0, and the `Gaps` line leaves it out if it's 0. A part's position can't be negative, though an image's can.
+- Results are rounded to 0.001, with halves going away from 0. A magnification, a height, a combined focal length or a beam's width gets more places if it needs them for three significant digits.
+- A solved gap is shown to 0.001 mm, and is marked "(rounded)" if it had to be, so two close answers can print the same. The images are for the exact gap, so typing the rounded line back in may leave the screen out of focus: by 10 mm for `O ? L+10 2000 S`.
+- An image's size is given as a magnification, from the object, through every lens so far. It has a height too only if the object has a size, as in `O20`. A height is always positive, and the row says which way up the image is.
+- For a distant object, every table has `Combined f` in place of `Magnification`: the effective focal length of all the lenses so far, always signed. The image is inverted if that's positive. Its height is that length's size, times the object's angle in milliradians, over 1000.
 - An image at infinity has no size, and the lenses after it are traced as usual.
 - An image that the light would only reach after the next lens is called a "virtual object for the next lens", and one that's exactly at its own lens is "on the lens". Openings and the screen don't change an image's kind.
+- The opening that limits the light is the aperture stop: the one that passes the narrowest cone from the object's foot, or the narrowest parallel beam from a distant object. `A12` is 12 mm in diameter.
 - Lenses and the screen are taken to be wide enough never to limit the light. Nor does an opening that's exactly at the object or at an image. Openings that tie are all named.
+- `S@inf` is in focus exactly when the last image is at infinity. Otherwise its line gives that image's rail position.
+- Only a layout with `inf` gets these lines, in this order, after the one about the limiting opening, for each answer or example gap:
+  - `Beam in`, if the object is distant and an opening limits the light. It's the diameter of the widest parallel beam that gets through, before the first part.
+  - `Beam out`, if the last image is at infinity and an opening limits the light. It's the diameter, after the last lens, of the light that gets through from the object's foot.
+  - `Angular magnification`, if the last image is at infinity, with or without a screen. It's the image's angle over a distant object's, or over a near one's as seen from 250 mm.
 - If every gap is in focus, as when the light crosses it in parallel, the report says so and shows a gap of 0 as an example.
-- If no gap is, the report still has the images formed before the `?`, and those of held lenses after it that the gap can't change. It names the limiting opening if none comes after the `?`. The last image before the `?` is called a virtual object only if the next lens has to be in front of it, however wide the gap.
+- If no gap is, the report has no `Gaps`, `Rail`, beam or angular magnification line. It still has the images formed before the `?`, and those of held lenses after it that the gap can't change. It says nothing of the limiting opening if any opening comes after the `?`, even the only one, as in `O 150 L+100 ? A12 S@460`.
+- With no answer, the last image before the `?` is called a virtual object only if the next lens has to be in front of it, however wide the gap. So it's "real" if that depends on the gap, as in `O 150 L+100 ? L+50 50 S`.
