@@ -23,6 +23,12 @@ type Glass = lens(Strength) | opening(Width)
 type Piece { steps: Steps, glass: Glass, is_held: Bool = false }
 type Pieces = List<Piece> where it.size <= 6
 
+// Each test tries every one of these, so that no kind of bench is drawn less for another's sake.
+table Ends       | is_object_distant: Bool {
+  near           | false
+  distant_object | true
+}
+
 type Plan {
   unit: Unit = :whole,
   height: Micrometers? = none,
@@ -48,8 +54,8 @@ fn Plan.gap_before(self, at: Size) -> Number {
 }
 
 // The gap before part `unknown`, if there is one, is 0.
-fn Plan.bench(self, unknown: Size? = none) -> Bench {
-  origin = millimeters(@origin else 0)
+fn Plan.bench(self, ends: Ends, unknown: Size? = none) -> Bench {
+  origin = millimeters(if ends.is_object_distant { 0 } else { @origin else 0 })
   var parts = List<Placed>(), position = origin
   for at in 0..=@pieces.size {
     piece = @pieces.get(at)
@@ -63,7 +69,12 @@ fn Plan.bench(self, unknown: Size? = none) -> Bench {
     parts.push(Placed { part, position })
   }
 
-  Bench { height: @height.map(height => millimeters(height)), origin, parts }
+  Bench {
+    height: @height.map(height => millimeters(height)),
+    origin,
+    is_object_distant: ends.is_object_distant,
+    parts,
+  }
 }
 
 fn Plan.is_held(self, at: Size) -> Bool { @pieces.get(at)?.is_held else @is_screen_held }
@@ -77,7 +88,7 @@ fn Plan.line(self, bench: Bench, unknown: Size? = none) -> Text {
       } else if @is_held(at) {
         " {placed.name()}"
       } else {
-        " {bench.gap_before(at).printed()} {placed.part.name()}"
+        " {bench.gap_and_part(at)}"
       }
     )
   }
@@ -96,14 +107,21 @@ fn expect_report(line: Str, expected: Str) {
   expect found.has_no_answer == expected.starts_with("No gap")
 }
 
+fn expect_lens_needed(line: Str) {
+  expect shorthand.parse(line) fails shorthand.Mistake { problem: :no_lens, .. }
+}
+
 test "a line with no unknown gap gets the textbook's report" (plan: Plan, has_screen: Bool) {
-  var bench = plan.bench()
+  var bench = plan.bench(each(Ends.all))
   if not has_screen and not plan.pieces.is_empty() { _ = bench.parts.pop() }
+  if bench.lacks_lens() { return expect_lens_needed(plan.line(bench)) }
   expect_report(plan.line(bench), bench.report())
 }
 
-fn Plan.expect_solved(self, unknown: Size) {
-  closed = @bench(unknown)
+fn Plan.expect_solved(self, ends: Ends, unknown: Size) {
+  closed = @bench(ends, unknown)
+  if closed.lacks_lens() { return expect_lens_needed(@line(closed, unknown)) }
+
   var end = unknown + 1
   while end < closed.parts.size and not @is_held(end) { end += 1 }
 
@@ -111,7 +129,8 @@ fn Plan.expect_solved(self, unknown: Size) {
 }
 
 test "a line gets the textbook's report, whichever of its gaps is unknown" (plan: Plan) {
-  for unknown in 0..=plan.pieces.size { plan.expect_solved(unknown) }
+  ends = each(Ends.all)
+  for unknown in 0..=plan.pieces.size { plan.expect_solved(ends, unknown) }
 }
 
 // Few of those have two answers, but most of these do, and nearly all have a square root in them.
@@ -119,7 +138,10 @@ test "lenses that slide toward a far screen get the textbook's report" (plan: Pl
   slider = Piece { steps: 0, glass: :lens(width) }
   followers =
     plan.pieces.first_items(3).map(piece => Piece { steps: piece.steps % 3, glass: piece.glass })
-  Plan { ..plan, pieces: [slider] + followers, screen: 40, is_screen_held: true }.expect_solved(0)
+  Plan { ..plan, pieces: [slider] + followers, screen: 40, is_screen_held: true }.expect_solved(
+    :near,
+    0,
+  )
 }
 
 // With these, the light is often parallel, and an opening is often at an image or in a tie.
@@ -134,5 +156,6 @@ test "every small bench gets the textbook's report" {
   ]
 
   plan = Plan { pieces, screen: each(2, 12), is_screen_held: held == 3 }
-  for unknown in 0..=3 { plan.expect_solved(unknown) }
+  ends = each(Ends.all)
+  for unknown in 0..=3 { plan.expect_solved(ends, unknown) }
 }

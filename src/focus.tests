@@ -40,6 +40,13 @@ expect answers("O ? L+100 S@400") == "200"
 expect answers("O ? L+100 S@399.999") == "impossible"
 expect answers("O ? L-100 S@450") == "no fit"
 
+// Parallel light comes to the focal point, wherever the lens is.
+expect answers("O@inf L+100 ? S") == "100"
+expect answers("O@inf ? L+100 S@450") == "350"
+expect answers("O@inf ? L+100 100 S") == "every gap"
+expect answers("O@inf ? L+100 100.001 S") == "impossible"
+expect answers("O@inf L-100 ? S") == "no fit"
+
 // Another part may be in the way of either.
 expect answers("O ? L+100 A12@300 S@450") == "150 300"
 expect answers("O ? L+100 A12@299.999 S@450") == "150"

@@ -1,11 +1,25 @@
 // A layout as the student wrote it: the object, and then each part with what places it.
 
+import big { Integer }
 import ./length { Distance, Length }
 
 pub type FocalLength = Length where not it.is_zero()
 pub type Extent = Length where not it.negative and not it.is_zero()
 
-pub data Object { height: Extent?, position: Distance }
+pub type Place = at(Distance) | infinity
+
+// A distant object's size is an angle, in microradians. Any other's is its height.
+pub data Object { size: Extent?, place: Place }
+
+pub fn Object.is_distant(self) -> Bool { @place is :infinity }
+
+// Returns the rail position that the first gap counts from.
+pub fn Object.origin(self) -> Distance {
+  match @place {
+    :at(position) => position
+    :infinity => Integer.from_int(0)
+  }
+}
 
 pub type Part = lens(FocalLength) | opening(diameter: Extent) | screen
 
@@ -17,10 +31,14 @@ pub type Spacing =
 pub data Step { spacing: Spacing, part: Part }
 pub data Layout { object: Object, steps: List<Step> }
 
+pub fn Layout.has_infinity(self) -> Bool { @object.is_distant() }
+
+pub fn Layout.has_lens(self) -> Bool { @steps.any(step => step.part is :lens(_)) }
+
 // There's at least one part, and a screen can only be the last. At most one gap is unknown, and
-// then there has to be a screen.
+// then there has to be a screen. With anything at infinity, there has to be a lens.
 pub spec fn Layout.makes_sense(self) -> Bool {
-  @steps.size > 0 and every at, step in @steps {
+  @steps.size > 0 and (@has_lens() or not @has_infinity()) and every at, step in @steps {
     (step.part is not :screen or at == @steps.size - 1)
       and (step.spacing is not :unknown
         or (@steps[@steps.size - 1].part is :screen
@@ -32,7 +50,7 @@ pub spec fn Layout.makes_sense(self) -> Bool {
 pub spec fn Layout.reach(self, count: Int, gap: Int) -> Int {
   decreases count
 
-  if count <= 0 or count > @steps.size { return @object.position.value() }
+  if count <= 0 or count > @steps.size { return @object.origin().value() }
   match @steps[count - 1].spacing {
     :gap(known) => @reach(count - 1, gap) + known.value()
     :unknown => @reach(count - 1, gap) + gap
@@ -45,13 +63,13 @@ pub spec fn Layout.has_room_for(self, gap: Int) -> Bool {
 }
 
 // Where the object and each part are, in micrometers, as claims speak of them.
-pub spec data Bench { origin: Int, parts: List<Placed> }
+pub spec data Bench { object: Place, parts: List<Placed> }
 pub spec data Placed { part: Part, position: Int }
 
 pub spec fn Layout.with_gap(self, gap: Int) -> Bench {
   parts = range_list(0, @steps.size)
     .map(at => Placed { part: @steps[at].part, position: @reach(at + 1, gap) })
-  Bench { origin: @object.position.value(), parts }
+  Bench { object: @object.place, parts }
 }
 
 pub fn Part.text(self) -> Text {
@@ -70,15 +88,23 @@ pub fn Step.text(self) -> Text {
   }
 }
 
-// The object's position is left out if it's 0, unless other parts have positions too.
+// The object's position is left out if it's 0, unless other parts have positions too. So is a gap
+// of 0 after a distant object.
 pub fn Layout.text(self) -> Text {
   var line = "O"
-  if @object.height is some(height) { line.add(length.text(height)) }
-  if not @object.position.is_zero() or @steps.any(step => step.spacing is :mark(_)) {
-    line.add("@{length.text(@object.position)}")
+  if @object.size is some(size) { line.add(length.text(size)) }
+  match @object.place {
+    :at(position) => if not position.is_zero() or @steps.any(step => step.spacing is :mark(_)) {
+      line.add("@{length.text(position)}")
+    }
+    :infinity => line.add("@inf")
   }
 
-  for step in @steps { line.add(" {step.text()}") }
+  for at, step in @steps {
+    is_gap_implied =
+      at == 0 and @object.is_distant() and step.spacing is :gap(gap) and gap.is_zero()
+    line.add(" {if is_gap_implied { step.part.text() } else { step.text() }}")
+  }
 
   line
 }

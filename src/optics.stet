@@ -20,7 +20,8 @@ pub type Kind =
   | intercepted  // It would be real, but the light reaches another lens first.
 
 // The distance is from the lens, and the magnification is from the object, through every lens so
-// far. That's negative if the image is inverted.
+// far. That's negative if the image is inverted. For a distant object, it's the image's height for
+// each radian, which is minus the combined focal length.
 pub data Finite { position: Surd, distance: Surd, magnification: Surd, kind: Kind }
 
 pub type Image = finite(Finite) | at_infinity
@@ -159,9 +160,9 @@ pub spec fn is_stop(station: Station, stations: [Station]) -> Bool {
   }
 }
 
-// Returns the opening that passes the narrowest cone of light from the foot of the object, or all
-// of them if there's a tie. That's the one that the ray fills the most. An opening at the object or
-// at an image passes every cone, so it's never a stop.
+// Returns the opening that passes the narrowest cone or parallel beam from the foot of the object,
+// or all of them if there's a tie. That's the one that the ray fills the most. An opening at the
+// object or at an image passes every cone, so it's never a stop.
 pub fn aperture_stops(stations: [Station]) -> List<Mount> {
   proved require have_one_root(stations)
   claim every mount in result {

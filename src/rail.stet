@@ -16,7 +16,7 @@ pub data OutOfOrder { step: Step, earliest: Length }
 
 // Returns the position of whatever comes just before mount `at`.
 fn position_before(object: Object, mounts: [Mount], at: Size) -> Distance {
-  if at == 0 { object.position } else { mounts[at - 1].position }
+  if at == 0 { object.origin() } else { mounts[at - 1].position }
 }
 
 // Puts each part on the rail. An unknown gap is closed, to 0.
@@ -111,7 +111,7 @@ pub spec fn Rail.with_gap(self, slide: Slide?, gap: Int) -> Bench {
     Placed { part: @mounts[at].part, position: @mounts[at].position.value() + shift }
   })
 
-  Bench { origin: @object.position.value(), parts }
+  Bench { object: @object.place, parts }
 }
 
 pub fn Rail.moved(self, slide: Slide, distance: Distance) -> Rail {

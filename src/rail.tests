@@ -10,6 +10,9 @@ expect positions("O 150 L+100 80 A12 220 S") == "O@0 L+100@150 A12@230 S@450"
 expect gaps("O@0 L+100@150 A12@230 S@450") == "O 150 L+100 80 A12 220 S"
 expect positions("O5@20 0.1 L+100 0.2 A12 0 A9") == "O5@20 L+100@20.1 A12@20.3 A9@20.3"
 expect gaps("O@20 L+100@170 80 A12 S@250") == "O@20 150 L+100 80 A12 0 S"
+expect positions("O9@inf A25 100 L+100") == "O9@inf A25@0 L+100@100"
+expect gaps("O9@inf A25@0 L+100@100") == "O9@inf A25 100 L+100"
+expect gaps("O@inf L+100@30") == "O@inf 30 L+100"
 expect rail("O 150 L+100 S@149.999") fails OutOfOrder { .. }
 expect rail("O@10 S@9") fails OutOfOrder { .. }
 expect rail("O ? L+100 50 A12 S@49") fails OutOfOrder { .. }

@@ -1,6 +1,7 @@
 // Traces one ray, close to the axis, through thin lenses. It leaves the foot of the object with a
-// slope of 1. That ray is enough: it meets the axis at each image, its slope there gives the
-// magnification, and every other ray from that point is a multiple of it.
+// slope of 1, or comes from a distant one at a height of 1, parallel to the axis. That ray is
+// enough: it meets the axis at each image, its slope there gives the magnification, and every other
+// ray from that point is a multiple of it.
 
 import big { Integer }
 import ./exact
@@ -101,10 +102,11 @@ pub fn follow(rail: Rail, slide: Slide?) -> List<Ray> {
     every at, ray in result { ray.leaves(rail.with_gap(slide, gap.value()), at, gap) }
   }
 
+  (height, slope) = if rail.object.is_distant() { (1, 0) } else { (0, 1) }
   var ray = Ray {
-    position: Quadratic.fixed(rail.object.position),
-    height: Quadratic.fixed(Integer.from_int(0)),
-    slope: Quadratic.fixed(Integer.from_int(1)),
+    position: Quadratic.fixed(rail.object.origin()),
+    height: Quadratic.fixed(Integer.from_int(height)),
+    slope: Quadratic.fixed(Integer.from_int(slope)),
     scale: Integer.from_int(1),
   }
 

@@ -12,6 +12,7 @@ import ./surd { Surd }
 import ./thin_lens
 
 const significant_digits = 3
+const microradians_per_radian = 1_000_000
 
 // A tiny image is given more decimal places than usual, so that it isn't shown as having no size.
 fn size_text(size: Surd) -> Text {
@@ -23,9 +24,22 @@ fn size_text(size: Surd) -> Text {
   length.decimal_text(units, decimals)
 }
 
-fn height_text(object_height: Length, magnification: Surd) -> Text {
-  millimeters = Surd.fraction(object_height, Integer.from_int(10).pow(length.places))
-  size_text(millimeters.mul(magnification.abs()))
+// Takes micrometers, and writes millimeters.
+fn extent_text(extent: Surd) -> Text {
+  size_text(extent.mul(Surd.fraction(Integer.from_int(1), Integer.from_int(10).pow(length.places))))
+}
+
+fn scale_text(magnification: Surd, object: Object) -> Text {
+  if not object.is_distant() { return size_text(magnification) }
+
+  combined_focal_length = magnification.neg()
+  sign = if combined_focal_length.sign() > 0 { "+" } else { "" }
+  "{sign}{extent_text(combined_focal_length)}"
+}
+
+fn height_text(size: Length, magnification: Surd, object: Object) -> Text {
+  unit = Integer.from_int(if object.is_distant() { microradians_per_radian } else { 1 })
+  extent_text(Surd.fraction(size, unit).mul(magnification.abs()))
 }
 
 table kind_text(kind: Kind) -> Str {
@@ -39,10 +53,10 @@ fn finite_cells(image: Finite, object: Object) -> List<Text> {
   var cells: List<Text> = [
     length.text(image.position.rounded()),
     length.signed_text(image.distance.rounded()),
-    size_text(image.magnification),
+    scale_text(image.magnification, object),
   ]
 
-  if object.height is some(height) { cells.push(height_text(height, image.magnification)) }
+  if object.size is some(size) { cells.push(height_text(size, image.magnification, object)) }
   way_up = if image.magnification.sign() < 0 { "inverted" } else { "upright" }
   cells + ["{way_up}, {kind_text(image.kind)}"]
 }
@@ -59,8 +73,9 @@ fn image_table(stations: [Station], object: Object, further_lens: Surd? = none) 
   images = optics.images(stations, further_lens)
   if images.is_empty() { return "There's no lens, so there's no image.\n" }
 
-  var heading: List<Text> = ["Lens", "Image at", "From lens", "Magnification"]
-  if object.height is not none { heading.push("Height") }
+  scale = if object.is_distant() { "Combined f" } else { "Magnification" }
+  var heading: List<Text> = ["Lens", "Image at", "From lens", scale]
+  if object.size is not none { heading.push("Height") }
   alignments = List.filled_by(heading.size, at => if at == 0 { unicode.Align.left } else { :right })
   heading.push("Kind")
 

@@ -38,6 +38,15 @@ expect row("O 0.1 A5 0.2 L+0.3", "L+") == "L+0.3@0.3 infinity"
 expect row("O 100.001 L+100", "L+") == "L+100@100.001 10000200.001 +10000100 -100000 inverted, real"
 expect row("O2 300010 L+10", "L+") == "L+10@300010 300020 +10 -0.0000333 0.0000667 inverted, real"
 
+// A distant object's image is described by the combined focal length, and sized by its angle.
+expect row("O9@inf L+200", "Lens") == "Lens Image at From lens Combined f Height Kind"
+expect row("O9@inf L+200", "L+") == "L+200@0 200 +200 +200 1.8 inverted, real"
+expect row("O@inf 20 L-25", "L-") == "L-25@20 -5 -25 -25 upright, virtual"
+expect row("O@inf L+100 50 L-150", "L-") == "L-150@50 125 +75 +150 inverted, real"
+
+expect row("O1@inf L+0.001 0 L+0.002", "L+0.002")
+  == "L+0.002@0 0.001 +0.001 +0.000667 0.000000667 inverted, real"
+
 // A size has three places, and more only if three significant digits need them.
 fn size(numerator: Int, denominator: Int) -> Text {
   size_text(Surd.fraction(Integer.from_int(numerator), Integer.from_int(denominator)))
@@ -80,6 +89,11 @@ expect stop("O 150 L+100 0 A30 280 A5") == "A30@150 limits the light."
 // Past an image, the ray is on the other side of the axis.
 expect stop("O 150 L+100 0 A30 700 A30") == "A30@850 limits the light."
 expect stop("O 0 A1 150 L+100 300 A1") == "No opening limits the light."
+
+// The rail's 0 isn't where a distant object is, so an opening there counts.
+expect stop("O@inf A20 100 L+100 50 A12") == "A20@0 limits the light."
+expect stop("O@inf A25 100 L+100 50 A12") == "A12@150 limits the light."
+expect stop("O@inf L+100 100 A1") == "No opening limits the light."
 
 expect report("O5 ? L+100 0 A20 S@500") == """
   Two gaps bring the screen into focus.
@@ -210,7 +224,7 @@ test "each printed image is where the textbook puts it" (pieces: Pieces) {
   expect rows.size == lenses.size
   for at, lens in lenses {
     cells = rows[at].words().list()
-    match textbook.image_through(number(0), lenses[..at + 1]) {
+    match textbook.image_through(textbook.near_object(), lenses[..at + 1]) {
       :infinity(_) => expect cells[1..] == ["infinity"]
       :at(position, height) => {
         distance = position.minus(lens.position)

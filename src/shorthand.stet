@@ -1,7 +1,7 @@
 // Reads a line of shorthand, such as `O 150 L+100 80 A12 ? S`.
 
 import big { Integer }
-import ./layout { Extent, FocalLength, Layout, Object, Part, Spacing, Step }
+import ./layout { Extent, FocalLength, Layout, Object, Part, Place, Spacing, Step }
 import ./length { Distance, Length }
 
 pub table Problem | message: Str {
@@ -20,6 +20,8 @@ pub table Problem | message: Str {
   past_screen     | "nothing can come after the screen"
   second_unknown  | "only one gap can be unknown. To slide a lens, hold the screen: O ? L+100 S@450"
   nothing_to_find | "an unknown gap needs a screen, S, to bring into focus"
+  stray_infinity  | "infinity can only be written as O@inf or S@inf"
+  no_lens         | "a layout with inf needs a lens"
 }
 
 // Words are numbered from 1.
@@ -37,6 +39,8 @@ spec fn words_of(step: Step) -> [Word] {
   }
 }
 
+spec fn is_no_gap(word: Word) -> Bool { word is :spacing(:gap(gap)) and gap.is_zero() }
+
 fn read_length(text: Str) -> Length {
   length.read(text) catch e {
     fail match e {
@@ -52,19 +56,31 @@ fn read_distance(text: Str) -> Distance {
 
 fn read_extent(text: Str) -> Extent { Extent.of(read_length(text)) else fail Problem.no_extent }
 
+fn read_object(size: Str, place: Place) -> Object {
+  Object { size: if size.is_empty() { none } else { some(read_extent(size)) }, place }
+}
+
+// Reads what comes before `@inf`.
+fn read_distant(name: Str) -> Word {
+  size = name.strip_prefix("O") else fail Problem.stray_infinity
+  :object(read_object(size, :infinity))
+}
+
 fn read_word(text: Str) -> Word {
   claim (succeeds and result is :spacing(:unknown)) == (text == "?")
   claim if succeeds { result is not :spacing(:mark(_)) }
 
   if text == "?" { return :spacing(:unknown) }
-  if text.get(0) is some('0'..='9' | '+' | '-' | '.') { return :spacing(:gap(read_distance(text))) }
 
   upper = text.upper_ascii()
+  if upper.strip_suffix("@INF") is some(name) { return read_distant(name) }
+  if upper.contains("INF") { fail Problem.stray_infinity }
+  if text.get(0) is some('0'..='9' | '+' | '-' | '.') { return :spacing(:gap(read_distance(text))) }
+
   (name, position) = upper.cut('@')
   mark = if position is some(digits) { some(read_distance(digits)) } else { none }
   if name.strip_prefix("O") is some(size) {
-    height = if size.is_empty() { none } else { some(read_extent(size)) }
-    :object(Object { height, position: mark else Integer.from_int(0) })
+    :object(read_object(size, :at(mark else Integer.from_int(0))))
   } else if name.strip_prefix("L") is some(size) {
     :part(:lens(FocalLength.of(read_length(size)) else fail Problem.zero_focus), mark)
   } else if name.strip_prefix("A") is some(size) {
@@ -127,12 +143,16 @@ fn mistake(words: [Str], at: Int, problem: Problem) -> Mistake {
 pub fn parse(line: Str) -> Layout {
   claim if succeeds { result.makes_sense() }
 
-  // The layout is the whole line: no word is dropped, changed or made up.
+  // The layout is the whole line: no word is dropped, changed or made up, except that a gap of 0
+  // may be implied after a distant object.
   claim if succeeds {
     (typed, kept) = (line.words().list(), result.steps.flat_map(step => words_of(step)))
-    typed.size == 1 + kept.size
+    implied = 1 + kept.size - typed.size
+    (implied == 0 or (implied == 1 and result.object.is_distant() and is_no_gap(kept[0])))
       and read_word(typed[0]) returns :object(result.object)
-      and every at, word in kept { read_word(typed[at + 1]) returns word }
+      and every at, word in kept {
+        at < implied or read_word(typed[at + 1 - implied]) returns word
+      }
   }
 
   words = line.words().list()
@@ -141,13 +161,27 @@ pub fn parse(line: Str) -> Layout {
   :object(object) = first_word else fail mistake(words, 0, :no_object)
 
   var draft = Draft {}
+  spec var implied = 0
   for at in 1..words.size {
     invariant if draft.has_unknown() or draft.waiting is some(:unknown) { words.has("?") }
-    invariant draft.words().size == at - 1
-    invariant every done, word in draft.words() { read_word(words[done + 1]) returns word }
+    invariant draft.words().size == at - 1 + implied
+    invariant implied == 0
+      or (implied == 1 and at > 1 and object.is_distant() and is_no_gap(draft.words()[0]))
+    invariant every done, word in draft.words() {
+      done < implied or read_word(words[done + 1 - implied]) returns word
+    }
 
-    draft.add(read_word(words[at])) catch problem { fail mistake(words, at, problem) }
+    word = read_word(words[at]) catch problem { fail mistake(words, at, problem) }
+    if at == 1 and object.is_distant() and word is :part(_, none) {
+      draft = Draft { waiting: :gap(Integer.from_int(0)) }
+      spec implied = 1
+    }
+
+    draft.add(word) catch problem { fail mistake(words, at, problem) }
   }
+
+  layout = Layout { object, steps: draft.steps }
+  if layout.has_infinity() and not layout.has_lens() { fail mistake(words, 0, :no_lens) }
 
   if draft.waiting is not none or draft.steps.is_empty() {
     fail mistake(words, words.size - 1, :nothing_after)
@@ -157,5 +191,5 @@ pub fn parse(line: Str) -> Layout {
     fail mistake(words, at, :nothing_to_find)
   }
 
-  Layout { object, steps: draft.steps }
+  layout
 }

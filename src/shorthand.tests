@@ -1,7 +1,7 @@
 fn mm(millimeters: Int) -> Length { Integer.from_int(millimeters * 1000) }
 
 expect parse("O 150 L+100 80 A12 ? S") == Layout {
-  object: Object { height: none, position: mm(0) },
+  object: Object { size: none, place: :at(mm(0)) },
   steps: [
     Step { spacing: :gap(mm(150)), part: :lens(mm(100)) },
     Step { spacing: :gap(mm(80)), part: :opening(mm(12)) },
@@ -10,13 +10,20 @@ expect parse("O 150 L+100 80 A12 ? S") == Layout {
 }
 
 expect parse("O20@50 L-75@200") == Layout {
-  object: Object { height: mm(20), position: mm(50) },
+  object: Object { size: mm(20), place: :at(mm(50)) },
   steps: [Step { spacing: :mark(mm(200)), part: :lens(mm(-75)) }],
 }
 
 expect parse("  o2.50\t150 l100 0 a12  ? s\n").text() == "O2.5 150 L+100 0 A12 ? S"
 expect parse("O ? L+100 S@450").text() == "O@0 ? L+100 S@450"
 expect parse(" ") fails Blank {}
+
+expect parse(each("O9@inf L+200", "o9@INF 0 L+200")) == Layout {
+  object: Object { size: Integer.from_int(9000), place: :infinity },
+  steps: [Step { spacing: :gap(mm(0)), part: :lens(mm(200)) }],
+}
+
+expect parse("O@Inf 0 A5 0 L+200").text() == "O@inf A5 0 L+200"
 
 test "a mistake is reported at its word" {
   cases: [(Str, Int, Problem)] = [
@@ -47,6 +54,21 @@ test "a mistake is reported at its word" {
     ("O 150 S 10 L+100", 4, :past_screen),
     ("O ? L+100 ? S", 4, :second_unknown),
     ("O ? L+100", 2, :nothing_to_find),
+    ("O inf L+100", 2, :stray_infinity),
+    ("O -inf L+100", 2, :stray_infinity),
+    ("Oinf 150 L+100", 1, :stray_infinity),
+    ("O 150 L+INF", 3, :stray_infinity),
+    ("O 150 L+100 0 Ainf", 5, :stray_infinity),
+    ("O L+100@inf", 2, :stray_infinity),
+    ("O 150 L+100 A5@inf", 4, :stray_infinity),
+    ("O@-inf L+100", 1, :stray_infinity),
+    ("O@+inf L+100", 1, :stray_infinity),
+    ("O0@inf L+100", 1, :no_extent),
+    ("O@inf L+100 L+50", 3, :no_gap),
+    ("O@inf 0 L+100@0", 3, :gap_and_mark),
+    ("O 150 L+100 O@inf", 4, :second_object),
+    ("O@inf", 1, :no_lens),
+    ("O@inf A5 ? S", 1, :no_lens),
   ]
 
   (line, word_number, problem) = cases[each(0..cases.size)]
@@ -68,7 +90,9 @@ test "a layout reads back as it was written, unless it's one that makes no sense
     layout.steps.size > 0 and screens == 0 and unknowns == 0
   }
 
-  if makes_sense {
+  lacks_lens =
+    layout.object.place is :infinity and layout.steps.all(step => step.part is not :lens(_))
+  if makes_sense and not lacks_lens {
     expect parse(layout.text()) == layout
   } else {
     expect parse(layout.text()) fails Mistake { .. }

@@ -7,7 +7,9 @@ import ./textbook_number { Number, number }
 pub type Part = lens(Number) | opening(Number) | screen
 
 pub data Placed { part: Part, position: Number }
-pub data Bench { height: Number?, origin: Number, parts: List<Placed> }
+
+// A distant object's height is in millimeters for each meter, and its origin is 0.
+pub data Bench { height: Number?, origin: Number, is_object_distant: Bool, parts: List<Placed> }
 
 fn signed(length: Number) -> Text {
   if length.rounded().sign() > 0 { "+{length.printed()}" } else { length.printed() }
@@ -35,13 +37,24 @@ pub fn Placed.name(self) -> Text { "{@part.name()}@{@position.printed()}" }
 
 fn Bench.object_name(self) -> Text { "O{@height.map(height => height.printed()) else ""}" }
 
+fn Bench.placed_object(self) -> Text {
+  "{@object_name()}@{if @is_object_distant { "inf" } else { @origin.printed() }}"
+}
+
 pub fn Bench.start(self) -> Text {
-  if @origin.sign() == 0 { @object_name() } else { "{@object_name()}@{@origin.printed()}" }
+  if @origin.sign() == 0 and not @is_object_distant { @object_name() } else { @placed_object() }
 }
 
 pub fn Bench.gap_before(self, at: Size) -> Number {
   @parts[at].position.minus(if at == 0 { @origin } else { @parts[at - 1].position })
 }
+
+pub fn Bench.gap_and_part(self, at: Size) -> Text {
+  (gap, name) = (@gap_before(at), @parts[at].part.name())
+  if at == 0 and @is_object_distant and gap.sign() == 0 { name } else { "{gap.printed()} {name}" }
+}
+
+pub fn Bench.lacks_lens(self) -> Bool { @is_object_distant and @lenses(@parts.size).is_empty() }
 
 // The lenses among the first `count` parts, with positions counted from the object.
 fn Bench.lenses(self, count: Size) -> List<Lens> {
@@ -52,7 +65,21 @@ fn Bench.lenses(self, count: Size) -> List<Lens> {
 }
 
 fn Bench.image_after(self, count: Size) -> textbook.Image {
-  textbook.image_through(number(0), @lenses(count))
+  object = if @is_object_distant { textbook.distant_object() } else { textbook.near_object() }
+  textbook.image_through(object, @lenses(count))
+}
+
+// This comes from the lenses' powers and spacings, by Gullstrand's equation, and not from images.
+fn Bench.combined_focal_length(self, count: Size) -> Number {
+  // `lead` is the combined power so far, times the distance from the rear principal plane.
+  var power = number(0), lead = number(0), previous = number(0)
+  for lens in @lenses(count) {
+    lead = lead.plus(power.times(lens.position.minus(previous)))
+    power = power.plus(number(1).minus(lead).over(lens.focal_length))
+    previous = lens.position
+  }
+
+  number(1).over(power)
 }
 
 fn Bench.image_row(self, at: Size) -> Text {
@@ -72,6 +99,16 @@ fn Bench.image_row(self, at: Size) -> Text {
   }
 
   var row = "{lens.name()} {position.printed()} {signed(position.minus(lens.position))}"
+  if @is_object_distant {
+    combined = @combined_focal_length(at + 1)
+    row.add(" {if combined.sign() > 0 { "+" } else { "" }}{size(combined)}")
+    if @height is some(angle) {
+      row.add(" {size(combined.abs().times(angle).over(number(1000)))}")
+    }
+
+    return "{row} {if combined.sign() > 0 { "inverted" } else { "upright" }}, {kind}"
+  }
+
   row.add(" {size(magnification)}")
   if @height is some(height) { row.add(" {size(height.times(magnification).abs())}") }
   "{row} {if magnification.sign() < 0 { "inverted" } else { "upright" }}, {kind}"
@@ -85,18 +122,26 @@ fn Bench.image_table(self, lenses: [Size]) -> Text {
   if lenses.is_empty() { return "There's no lens, so there's no image.\n" }
 
   height = if @height is none { "" } else { " Height" }
-  var text = "Lens Image at From lens Magnification{height} Kind\n"
+  scale = if @is_object_distant { "Combined f" } else { "Magnification" }
+  var text = "Lens Image at From lens {scale}{height} Kind\n"
   for at in lenses { text.add("{@image_row(at)}\n") }
   text
+}
+
+// Returns the angle of the widest cone that part `at` passes from a near object, or the width of
+// the widest beam from a distant one. Returns none if it passes everything.
+fn Bench.light_passed(self, at: Size) -> Number? {
+  :opening(diameter) = @parts[at].part else return none
+  position = @parts[at].position.minus(@origin)
+  if @is_object_distant { return textbook.widest_beam(position, diameter, @lenses(at)) }
+  textbook.apparent_size(position, diameter, @lenses(at))
 }
 
 // The stop is the opening that looks smallest from the object.
 fn Bench.stop_line(self) -> Text {
   var sizes = List<(Text, Number)>()
   for at, placed in @parts {
-    :opening(diameter) = placed.part else continue
-    looks =
-      textbook.apparent_size(placed.position.minus(@origin), diameter, @lenses(at)) else continue
+    looks = @light_passed(at) else continue
     sizes.push((placed.name(), looks))
   }
 
@@ -125,9 +170,9 @@ fn Bench.screen_line(self) -> Text {
 }
 
 fn Bench.layout_lines(self) -> Text {
-  var gaps = @start(), rail = "{@object_name()}@{@origin.printed()}"
+  var gaps = @start(), rail = @placed_object()
   for at, placed in @parts {
-    gaps.add(" {@gap_before(at).printed()} {placed.part.name()}")
+    gaps.add(" {@gap_and_part(at)}")
     rail.add(" {placed.name()}")
   }
 
@@ -160,7 +205,7 @@ fn Puzzle.room(self) -> Number? {
 fn Puzzle.blur(self, gap: Number) -> Number {
   bench = @at(gap)
   screen = bench.parts[bench.parts.size - 1].position.minus(bench.origin)
-  textbook.blur(bench.lenses(bench.parts.size), screen)
+  textbook.blur(bench.image_after(bench.parts.size), screen)
 }
 
 // Fits ax² + bx + c to the blur at three gaps, and solves that. Returns none if it's always 0.

@@ -1,7 +1,7 @@
 // Where the textbook puts each image, for claims. It traces no rays: it takes each image as the
 // next lens's object. None of this runs.
 
-import ./layout { Bench }
+import ./layout { Bench, Place }
 
 pub spec data Ratio { top: Int, bottom: Int } where bottom != 0
 
@@ -21,7 +21,7 @@ spec fn Ratio.over(self, other: Ratio) -> Ratio {
   Ratio { top: @top * other.bottom, bottom: @bottom * other.top }
 }
 
-// The object is 1 high.
+// An angle is the slope of the light from the image's top.
 pub spec type Image = at(position: Ratio, height: Ratio) | infinity(angle: Ratio)
 
 // The image of this one in a lens of focal length f.
@@ -43,11 +43,19 @@ pub spec fn Image.through(self, lens_position: Int, f: Int) -> Image {
   }
 }
 
+// A near object is 1 high, and a distant one spans an angle of 1. Both are upright.
+spec fn object(place: Place) -> Image {
+  match place {
+    :at(position) => :at(whole(position.value()), whole(1))
+    :infinity => :infinity(whole(-1))
+  }
+}
+
 // The image that's been formed once the light has passed the first `count` parts.
 pub spec fn image(bench: Bench, count: Int) -> Image {
   decreases count
 
-  if count <= 0 or count > bench.parts.size { return :at(whole(bench.origin), whole(1)) }
+  if count <= 0 or count > bench.parts.size { return object(bench.object) }
   (before, last) = (image(bench, count - 1), bench.parts[count - 1])
   if last.part is :lens(f) { before.through(last.position, f.value()) } else { before }
 }
