@@ -24,9 +24,11 @@ type Piece { steps: Steps, glass: Glass, is_held: Bool = false }
 type Pieces = List<Piece> where it.size <= 6
 
 // Each test tries every one of these, so that no kind of bench is drawn less for another's sake.
-table Ends       | is_object_distant: Bool {
-  near           | false
-  distant_object | true
+table Ends       | is_object_distant: Bool | is_screen_distant: Bool {
+  near           | false                   | false
+  distant_object | true                    | false
+  distant_screen | false                   | true
+  both_distant   | true                    | true
 }
 
 type Plan {
@@ -63,6 +65,7 @@ fn Plan.bench(self, ends: Ends, unknown: Size? = none) -> Bench {
     part: textbook_report.Part = match piece?.glass {
       some(:lens(strength)) => :lens(@units(strength))
       some(:opening(width)) => :opening(millimeters(width * 1250))
+      none if ends.is_screen_distant => break
       none => :screen
     }
 
@@ -74,6 +77,7 @@ fn Plan.bench(self, ends: Ends, unknown: Size? = none) -> Bench {
     origin,
     is_object_distant: ends.is_object_distant,
     parts,
+    is_screen_distant: ends.is_screen_distant,
   }
 }
 
@@ -93,7 +97,7 @@ fn Plan.line(self, bench: Bench, unknown: Size? = none) -> Text {
     )
   }
 
-  line
+  "{line}{bench.finish()}"
 }
 
 fn single_spaced(text: Str) -> Text {
@@ -113,13 +117,17 @@ fn expect_lens_needed(line: Str) {
 
 test "a line with no unknown gap gets the textbook's report" (plan: Plan, has_screen: Bool) {
   var bench = plan.bench(each(Ends.all))
-  if not has_screen and not plan.pieces.is_empty() { _ = bench.parts.pop() }
+  if not has_screen and not bench.is_screen_distant and not plan.pieces.is_empty() {
+    _ = bench.parts.pop()
+  }
+
   if bench.lacks_lens() { return expect_lens_needed(plan.line(bench)) }
   expect_report(plan.line(bench), bench.report())
 }
 
 fn Plan.expect_solved(self, ends: Ends, unknown: Size) {
   closed = @bench(ends, unknown)
+  if unknown == closed.parts.size { return }  // A screen at infinity has no gap before it.
   if closed.lacks_lens() { return expect_lens_needed(@line(closed, unknown)) }
 
   var end = unknown + 1
@@ -142,6 +150,17 @@ test "lenses that slide toward a far screen get the textbook's report" (plan: Pl
     :near,
     0,
   )
+}
+
+// With an end at infinity, it takes a lens that stays put on that side to give two answers.
+test "lenses that slide toward an eyepiece get the textbook's report" (plan: Plan, width: Width) {
+  objective = Piece { steps: 6, glass: :lens(4) }
+  slider = Piece { steps: 0, glass: :lens(1) }
+  followers =
+    plan.pieces.first_items(2).map(piece => Piece { steps: piece.steps % 2, glass: piece.glass })
+  spacer = Piece { steps: 12, glass: :opening(width), is_held: true }
+  pieces = [objective, slider] + followers + [spacer, Piece { steps: 12, glass: :lens(width) }]
+  Plan { ..plan, pieces }.expect_solved(each(Ends.all), 1)
 }
 
 // With these, the light is often parallel, and an opening is often at an image or in a tie.

@@ -23,8 +23,14 @@ pub spec fn is_within(gap: Length, room: Distance?) -> Bool {
   gap.value() >= 0 and if room is some(most) { gap.value() <= most.value() } else { true }
 }
 
-// Whether `ray` is the one on the layout's screen, whatever length the unknown gap has. That's said
-// of whole micrometers, but three of those are enough to fix a quadratic everywhere.
+// The screen is in focus where this is 0. `last` is the ray as it leaves the last mount, which is
+// the screen itself unless that's at infinity.
+pub fn blur_of(last: Ray, has_distant_screen: Bool) -> Quadratic {
+  if has_distant_screen { last.slope } else { last.height }
+}
+
+// Whether `ray` is the one that meets the layout's screen, whatever length the unknown gap has.
+// That's said of whole micrometers, but three of those are enough to fix a quadratic everywhere.
 pub spec fn is_on_screen(ray: Ray, layout: Layout) -> Bool {
   every gap: Length {
     ray.leaves(layout.with_gap(gap.value()), layout.steps.size - 1, gap)
@@ -33,7 +39,9 @@ pub spec fn is_on_screen(ray: Ray, layout: Layout) -> Bool {
 
 // Whether `blur` = 0 is the layout's own equation.
 pub spec fn is_blur_in(blur: Quadratic, layout: Layout) -> Bool {
-  any ray: Ray { ray.height == blur and is_on_screen(ray, layout) }
+  any ray: Ray {
+    blur_of(ray, layout.has_distant_screen) == blur and is_on_screen(ray, layout)
+  }
 }
 
 pub spec fn is_room_in(room: Distance?, layout: Layout) -> Bool {
@@ -43,10 +51,12 @@ pub spec fn is_room_in(room: Distance?, layout: Layout) -> Bool {
 pub proof fn no_blur_is_focus(ray: Ray, layout: Layout) {
   require is_on_screen(ray, layout)
   claim every gap: Length {
-    (ray.height.value(gap) == 0) == thin_lens.is_in_focus(layout.with_gap(gap.value()))
+    (blur_of(ray, layout.has_distant_screen).value(gap) == 0)
+      == thin_lens.is_in_focus(layout.with_gap(gap.value()))
   } by {
     bench = layout.with_gap(gap.value())
     thin_lens.no_height_is_focus(ray.beam(gap), thin_lens.image(bench, layout.steps.size))
+    thin_lens.no_slope_is_infinity(ray.beam(gap), thin_lens.image(bench, layout.steps.size))
   }
 }
 
@@ -62,7 +72,7 @@ fn fits(gap: Surd, room: Distance?) -> Bool {
   gap.sign() >= 0
 }
 
-// The screen is in focus where `blur`, the traced ray's height on it, is 0.
+// The screen is in focus where `blur` is 0.
 pub fn solve(blur: Quadratic, room: Distance?) -> Focus {
   claim (result is :every_gap) == blur.is_zero()
   claim if result is :gaps(gaps) {
@@ -110,16 +120,18 @@ pub fn solve(blur: Quadratic, room: Distance?) -> Focus {
 
 // A solved gap that's a whole number of micrometers is an answer by the textbook.
 pub proof fn whole_root_is_answer(gap: Surd, x: Length, ray: Ray, room: Distance?, layout: Layout) {
+  spec blur = blur_of(ray, layout.has_distant_screen)
+
   require is_on_screen(ray, layout), is_room_in(room, layout)
-  require ray.height.is_zero_at(gap), is_possible(gap, room), gap.is_exactly(x)
+  require blur.is_zero_at(gap), is_possible(gap, room), gap.is_exactly(x)
 
   claim is_answer(x, layout)
 
   no_blur_is_focus(ray, layout)
-  quadratic.values_agree(ray.height, gap, x)
-  at_gap = ray.height.exact_value(gap.value())
-  exact.same_fraction(at_gap, at_gap, ray.height.value(x), 1)
-  prove ray.height.value(x) == 0
+  quadratic.values_agree(blur, gap, x)
+  at_gap = blur.exact_value(gap.value())
+  exact.same_fraction(at_gap, at_gap, blur.value(x), 1)
+  prove blur.value(x) == 0
   surd.whole_number_has_no_excess(gap, x)
   surd.excess_falls(gap, x.value(), 0)
   if room is some(most) { surd.excess_falls(gap, most.value(), x.value()) }

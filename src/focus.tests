@@ -7,7 +7,7 @@ fn answers(line: Str) -> Text {
   rail = Rail.of(layout)
   slide = Slide.of(layout) else panic("each of these has an unknown gap")
   rays = ray.follow(rail, slide)
-  match solve(rays[rays.size - 1].height, rail.room(slide)) {
+  match solve(blur_of(rays[rays.size - 1], rail.has_distant_screen), rail.room(slide)) {
     :gaps(gaps) => gaps.map(gap => length.text(gap.rounded())).join(" ")
     :every_gap => "every gap"
     :no_fit => "no fit"
@@ -46,6 +46,15 @@ expect answers("O@inf ? L+100 S@450") == "350"
 expect answers("O@inf ? L+100 100 S") == "every gap"
 expect answers("O@inf ? L+100 100.001 S") == "impossible"
 expect answers("O@inf L-100 ? S") == "no fit"
+
+// A screen at infinity needs parallel light, and leaves any amount of room.
+expect answers("O ? L+100 S@inf") == "100"
+expect answers("O@inf L+2000000 ? L+50 S@inf") == "2000050"
+expect answers("O@inf L+100 ? L-100 S@inf") == "0"
+expect answers("O@inf L+100 ? L-100.001 S@inf") == "no fit"
+expect answers("O@inf L+100 ? L+50 L+100@450 S@inf") == "169.098 280.902"
+expect answers("O 100 L+100 ? A5 S@inf") == "every gap"
+expect answers("O@inf ? L+100 S@inf") == "impossible"
 
 // Another part may be in the way of either.
 expect answers("O ? L+100 A12@300 S@450") == "150 300"

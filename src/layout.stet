@@ -29,9 +29,11 @@ pub type Spacing =
   | mark(Distance)  // held at a position on the rail, as in `A12@230`
 
 pub data Step { spacing: Spacing, part: Part }
-pub data Layout { object: Object, steps: List<Step> }
 
-pub fn Layout.has_infinity(self) -> Bool { @object.is_distant() }
+// A screen at infinity isn't one of the steps, since it has no gap and isn't on the rail.
+pub data Layout { object: Object, steps: List<Step>, has_distant_screen: Bool = false }
+
+pub fn Layout.has_infinity(self) -> Bool { @object.is_distant() or @has_distant_screen }
 
 pub fn Layout.has_lens(self) -> Bool { @steps.any(step => step.part is :lens(_)) }
 
@@ -39,9 +41,9 @@ pub fn Layout.has_lens(self) -> Bool { @steps.any(step => step.part is :lens(_))
 // then there has to be a screen. With anything at infinity, there has to be a lens.
 pub spec fn Layout.makes_sense(self) -> Bool {
   @steps.size > 0 and (@has_lens() or not @has_infinity()) and every at, step in @steps {
-    (step.part is not :screen or at == @steps.size - 1)
+    (step.part is not :screen or (at == @steps.size - 1 and not @has_distant_screen))
       and (step.spacing is not :unknown
-        or (@steps[@steps.size - 1].part is :screen
+        or ((@steps[@steps.size - 1].part is :screen or @has_distant_screen)
           and every earlier in 0..at { @steps[earlier].spacing is not :unknown }))
   }
 }
@@ -63,13 +65,13 @@ pub spec fn Layout.has_room_for(self, gap: Int) -> Bool {
 }
 
 // Where the object and each part are, in micrometers, as claims speak of them.
-pub spec data Bench { object: Place, parts: List<Placed> }
+pub spec data Bench { object: Place, parts: List<Placed>, has_distant_screen: Bool }
 pub spec data Placed { part: Part, position: Int }
 
 pub spec fn Layout.with_gap(self, gap: Int) -> Bench {
   parts = range_list(0, @steps.size)
     .map(at => Placed { part: @steps[at].part, position: @reach(at + 1, gap) })
-  Bench { object: @object.place, parts }
+  Bench { object: @object.place, parts, has_distant_screen: @has_distant_screen }
 }
 
 pub fn Part.text(self) -> Text {
@@ -105,6 +107,8 @@ pub fn Layout.text(self) -> Text {
       at == 0 and @object.is_distant() and step.spacing is :gap(gap) and gap.is_zero()
     line.add(" {if is_gap_implied { step.part.text() } else { step.text() }}")
   }
+
+  if @has_distant_screen { line.add(" S@inf") }
 
   line
 }

@@ -5,7 +5,11 @@ import ./length { Distance, Length }
 
 pub data Mount { part: Part, position: Distance }
 
-pub type Rail { pub readonly object: Object, pub readonly mounts: List<Mount> }
+pub type Rail {
+  pub readonly object: Object,
+  pub readonly mounts: List<Mount>,
+  pub readonly has_distant_screen: Bool,
+}
   // No part is ever in front of the one that's listed before it.
   claim every at, mount in @mounts {
     position_before(@object, @mounts, at).value() <= mount.position.value()
@@ -24,7 +28,9 @@ pub fn Rail.of(layout: Layout) -> Rail {
   claim succeeds
     == every at in 0..layout.steps.size { layout.reach(at, 0) <= layout.reach(at + 1, 0) }
   claim if succeeds {
-    result.object == layout.object and result.mounts.size == layout.steps.size
+    result.object == layout.object
+      and result.mounts.size == layout.steps.size
+      and result.has_distant_screen == layout.has_distant_screen
   }
 
   claim if succeeds {
@@ -46,7 +52,7 @@ pub fn Rail.of(layout: Layout) -> Rail {
     mounts.push(Mount { part: step.part, position })
   }
 
-  Rail { object: layout.object, mounts }
+  Rail { object: layout.object, mounts, has_distant_screen: layout.has_distant_screen }
 }
 
 pub fn Rail.gap_before(self, at: Size) -> Distance {
@@ -57,6 +63,7 @@ pub fn Rail.gap_before(self, at: Size) -> Distance {
 
 pub fn Rail.as_gaps(self) -> Layout {
   claim result.object == @object and result.steps.size == @mounts.size
+  claim result.has_distant_screen == @has_distant_screen
   claim every at, step in result.steps {
     step == Step { spacing: :gap(@gap_before(at)), part: @mounts[at].part }
   }
@@ -66,13 +73,14 @@ pub fn Rail.as_gaps(self) -> Layout {
     steps.push(Step { spacing: :gap(@gap_before(at)), part: mount.part })
   }
 
-  Layout { object: @object, steps }
+  Layout { object: @object, steps, has_distant_screen: @has_distant_screen }
 }
 
 pub fn Mount.as_step(self) -> Step { Step { spacing: :mark(@position), part: @part } }
 
 pub fn Rail.as_positions(self) -> Layout {
-  Layout { object: @object, steps: @mounts.map(mount => mount.as_step()) }
+  steps = @mounts.map(mount => mount.as_step())
+  Layout { object: @object, steps, has_distant_screen: @has_distant_screen }
 }
 
 // The mounts from `first` up to, but not including, `end`. These move together as an unknown gap
@@ -111,7 +119,7 @@ pub spec fn Rail.with_gap(self, slide: Slide?, gap: Int) -> Bench {
     Placed { part: @mounts[at].part, position: @mounts[at].position.value() + shift }
   })
 
-  Bench { object: @object.place, parts }
+  Bench { object: @object.place, parts, has_distant_screen: @has_distant_screen }
 }
 
 pub fn Rail.moved(self, slide: Slide, distance: Distance) -> Rail {
@@ -130,7 +138,7 @@ pub fn Rail.moved(self, slide: Slide, distance: Distance) -> Rail {
     mounts.push(Mount { part: mount.part, position })
   }
 
-  Rail { object: @object, mounts }
+  Rail { object: @object, mounts, has_distant_screen: @has_distant_screen }
 }
 
 // Moving the slide is the same as writing a length in place of the `?`, and there's room for just

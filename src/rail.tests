@@ -1,3 +1,4 @@
+import ./layout { Extent, FocalLength }
 import ./shorthand
 
 fn rail(line: Str) -> Rail { Rail.of(shorthand.parse(line)) }
@@ -12,6 +13,8 @@ expect positions("O5@20 0.1 L+100 0.2 A12 0 A9") == "O5@20 L+100@20.1 A12@20.3 A
 expect gaps("O@20 L+100@170 80 A12 S@250") == "O@20 150 L+100 80 A12 0 S"
 expect positions("O9@inf A25 100 L+100") == "O9@inf A25@0 L+100@100"
 expect gaps("O9@inf A25@0 L+100@100") == "O9@inf A25 100 L+100"
+expect positions("O 150 L+100 S@inf") == "O@0 L+100@150 S@inf"
+expect gaps("O@0 L+100@150 S@inf") == "O 150 L+100 S@inf"
 expect gaps("O@inf L+100@30") == "O@inf 30 L+100"
 expect rail("O 150 L+100 S@149.999") fails OutOfOrder { .. }
 expect rail("O@10 S@9") fails OutOfOrder { .. }
@@ -24,6 +27,22 @@ test "whole-millimeter gaps come back from rail positions unchanged" (first: u64
   }
 
   expect gaps(positions(line)) == line
+}
+
+test "the Gaps and Rail lines type back in as the same layout" (
+  object: Object,
+  first: (Distance, FocalLength),
+  rest: List<(Distance, Extent)>,
+  has_distant_screen: Bool,
+) {
+  var steps: List<Step> = [Step { spacing: :gap(first.0), part: :lens(first.1) }]
+  for (gap, diameter) in rest {
+    steps.push(Step { spacing: :gap(gap), part: :opening(diameter) })
+  }
+
+  written = Layout { object, steps, has_distant_screen }
+  expect shorthand.parse(gaps(written.text())) == written
+  expect rail(positions(written.text())).as_gaps() == written
 }
 
 fn slide(line: Str) -> Slide? { Slide.of(shorthand.parse(line)) }

@@ -7,7 +7,7 @@ import ./layout { Layout, Object }
 import ./length { Length }
 import ./optics { Finite, Image, Kind, Station }
 import ./rail { Mount, Rail, Slide, slide_follows_layout }
-import ./ray { Ray }
+import ./ray { Crossing, Ray }
 import ./surd { Surd }
 import ./thin_lens
 
@@ -120,12 +120,21 @@ fn screen_line(screen: Station, has_image: Bool) -> Text {
   "The screen is out of focus: {source} is {length.text(shown.abs())} mm {side} it.\n"
 }
 
+fn distant_screen_line(last: Crossing) -> Text {
+  distance = last.distance_to_axis() else return "The screen is in focus.\n"
+  position = length.text(last.position.add(distance).rounded())
+  "The screen is out of focus: the last image is at {position}, not at infinity.\n"
+}
+
 // The rail may have been rounded, but what's said of the light comes from the exact `gap`.
 fn describe(rail: Rail, rays: [Ray], gap: Surd) -> Text {
   stations = stations_of(rail.mounts, rays, gap)
   var text = "Gaps: {rail.as_gaps().text()}\nRail: {rail.as_positions().text()}\n\n"
   text.add("{image_table(stations, rail.object)}\n{stop_line(stations)}")
-  if stations.last() is some(last) and last.mount.part is :screen {
+  last = stations.last() else panic("a layout has a part")
+  if rail.has_distant_screen {
+    text.add(distant_screen_line(last.ray))
+  } else if last.mount.part is :screen {
     text.add(screen_line(last, has_lens(stations)))
   }
 
@@ -251,7 +260,7 @@ pub fn Report.of(layout: Layout) -> Report {
   on_screen = rays.last() else panic("an unknown gap has a part after it")
   room = rail.room(slide)
   proof focus.no_blur_is_focus(on_screen, layout)
-  reason = match focus.solve(on_screen.height, room) {
+  reason = match focus.solve(focus.blur_of(on_screen, rail.has_distant_screen), room) {
     :gaps(gaps) => {
       prove every x: Length {
         every gap in gaps {

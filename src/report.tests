@@ -74,6 +74,10 @@ expect report("O 150 L+100 299.999 S").ends_with("the last image is 0.001 mm bey
 expect report("O 100 L+100 50 S").ends_with("out of focus: the last image is at infinity.\n")
 expect report("O 100 S").ends_with("out of focus: the object is 100 mm before it.\n")
 
+expect report("O 100 L+100 S@inf").ends_with("The screen is in focus.\n")
+expect report("O 99.999 L+100 S@inf").ends_with("is at -9999800.001, not at infinity.\n")
+expect report("O@inf L+100 500 A5 S@inf").ends_with("is at 100, not at infinity.\n")
+
 fn stop(line: Str) -> Text {
   text = report(line)
   text.lines().first_where(each_line => each_line.contains("limit")) else "no line"

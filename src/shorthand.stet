@@ -21,6 +21,7 @@ pub table Problem | message: Str {
   second_unknown  | "only one gap can be unknown. To slide a lens, hold the screen: O ? L+100 S@450"
   nothing_to_find | "an unknown gap needs a screen, S, to bring into focus"
   stray_infinity  | "infinity can only be written as O@inf or S@inf"
+  gap_to_infinity | "S@inf takes no gap: put it right after the last lens or opening"
   no_lens         | "a layout with inf needs a lens"
 }
 
@@ -28,7 +29,7 @@ pub table Problem | message: Str {
 pub data Mistake { word_number: Int, word: Text, problem: Problem }
 pub data Blank {}
 
-type Word = object(Object) | spacing(Spacing) | part(Part, mark: Distance?)
+type Word = object(Object) | spacing(Spacing) | part(Part, mark: Distance?) | distant_screen
 
 // The words that a step is written as.
 spec fn words_of(step: Step) -> [Word] {
@@ -37,6 +38,11 @@ spec fn words_of(step: Step) -> [Word] {
   } else {
     [:spacing(step.spacing), :part(step.part, none)]
   }
+}
+
+// The words that come after the object.
+spec fn words_after_object(steps: [Step], has_distant_screen: Bool) -> [Word] {
+  steps.flat_map(step => words_of(step)) + if has_distant_screen { [:distant_screen] } else { [] }
 }
 
 spec fn is_no_gap(word: Word) -> Bool { word is :spacing(:gap(gap)) and gap.is_zero() }
@@ -62,6 +68,8 @@ fn read_object(size: Str, place: Place) -> Object {
 
 // Reads what comes before `@inf`.
 fn read_distant(name: Str) -> Word {
+  if name == "S" { return :distant_screen }
+
   size = name.strip_prefix("O") else fail Problem.stray_infinity
   :object(read_object(size, :infinity))
 }
@@ -93,9 +101,12 @@ fn read_word(text: Str) -> Word {
 }
 
 // The steps that have been read, and a gap that's still waiting for its part.
-type Draft { steps: List<Step> = [], waiting: Spacing? = none }
+type Draft { steps: List<Step> = [], waiting: Spacing? = none, has_distant_screen: Bool = false }
   claim @waiting is not some(:mark(_))
-  claim every at, step in @steps { step.part is not :screen or at == @steps.size - 1 }
+  claim @waiting is none or not @has_distant_screen
+  claim every at, step in @steps {
+    step.part is not :screen or (at == @steps.size - 1 and not @has_distant_screen)
+  }
   claim every at, step in @steps {
     if step.spacing is :unknown {
       @waiting is not some(:unknown)
@@ -104,11 +115,11 @@ type Draft { steps: List<Step> = [], waiting: Spacing? = none }
   }
 
 spec fn Draft.words(self) -> [Word] {
-  @steps.flat_map(step => words_of(step))
+  words_after_object(@steps, @has_distant_screen)
     + if @waiting is some(spacing) { [:spacing(spacing)] } else { [] }
 }
 
-fn Draft.has_screen(self) -> Bool { @steps.last()?.part is some(:screen) }
+fn Draft.has_screen(self) -> Bool { @has_distant_screen or @steps.last()?.part is some(:screen) }
 
 fn Draft.has_unknown(self) -> Bool { @steps.any(step => step.spacing is :unknown) }
 
@@ -133,6 +144,10 @@ fn Draft.add(edit self, word: Word) {
       if @waiting is not none { fail Problem.gap_and_mark }
       @steps.push(Step { spacing: :mark(position), part })
     }
+    :distant_screen => {
+      if @waiting is not none { fail Problem.gap_to_infinity }
+      @has_distant_screen = true
+    }
   }
 }
 
@@ -146,7 +161,8 @@ pub fn parse(line: Str) -> Layout {
   // The layout is the whole line: no word is dropped, changed or made up, except that a gap of 0
   // may be implied after a distant object.
   claim if succeeds {
-    (typed, kept) = (line.words().list(), result.steps.flat_map(step => words_of(step)))
+    typed = line.words().list()
+    kept = words_after_object(result.steps, result.has_distant_screen)
     implied = 1 + kept.size - typed.size
     (implied == 0 or (implied == 1 and result.object.is_distant() and is_no_gap(kept[0])))
       and read_word(typed[0]) returns :object(result.object)
@@ -180,8 +196,10 @@ pub fn parse(line: Str) -> Layout {
     draft.add(word) catch problem { fail mistake(words, at, problem) }
   }
 
-  layout = Layout { object, steps: draft.steps }
-  if layout.has_infinity() and not layout.has_lens() { fail mistake(words, 0, :no_lens) }
+  layout = Layout { object, steps: draft.steps, has_distant_screen: draft.has_distant_screen }
+  if layout.has_infinity() and not layout.has_lens() {
+    fail mistake(words, if object.is_distant() { 0 } else { words.size - 1 }, :no_lens)
+  }
 
   if draft.waiting is not none or draft.steps.is_empty() {
     fail mistake(words, words.size - 1, :nothing_after)

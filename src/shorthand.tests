@@ -23,6 +23,7 @@ expect parse(each("O9@inf L+200", "o9@INF 0 L+200")) == Layout {
   steps: [Step { spacing: :gap(mm(0)), part: :lens(mm(200)) }],
 }
 
+expect parse("O 150 L+100 s@INF").text() == "O 150 L+100 S@inf"
 expect parse("O@Inf 0 A5 0 L+200").text() == "O@inf A5 0 L+200"
 
 test "a mistake is reported at its word" {
@@ -69,6 +70,16 @@ test "a mistake is reported at its word" {
     ("O 150 L+100 O@inf", 4, :second_object),
     ("O@inf", 1, :no_lens),
     ("O@inf A5 ? S", 1, :no_lens),
+    ("O@inf A5 S@inf", 1, :no_lens),
+    ("O S@inf", 2, :no_lens),
+    ("O ? A5 S@inf", 4, :no_lens),
+    ("O 150 L+100 S@-inf", 4, :stray_infinity),
+    ("O 150 L+100 S2@inf", 4, :stray_infinity),
+    ("O 150 L+100 0 S@inf", 5, :gap_to_infinity),
+    ("O 150 L+100 ? S@inf", 5, :gap_to_infinity),
+    ("O 150 L+100 S@inf 10 L+50", 5, :past_screen),
+    ("O 150 L+100 300 S S@inf", 6, :past_screen),
+    ("S@inf 150 L+100", 1, :no_object),
   ]
 
   (line, word_number, problem) = cases[each(0..cases.size)]
@@ -83,15 +94,16 @@ test "a mistake is reported at its word" {
 test "a layout reads back as it was written, unless it's one that makes no sense" (layout: Layout) {
   unknowns = layout.steps.count(step => step.spacing is :unknown)
   screens = layout.steps.count(step => step.part is :screen)
-  ends_in_screen = layout.steps.last()?.part is some(:screen)
+    + if layout.has_distant_screen { 1 } else { 0 }
+  ends_in_screen = layout.has_distant_screen or layout.steps.last()?.part is some(:screen)
   makes_sense = if ends_in_screen {
     screens == 1 and unknowns <= 1
   } else {
     layout.steps.size > 0 and screens == 0 and unknowns == 0
   }
 
-  lacks_lens =
-    layout.object.place is :infinity and layout.steps.all(step => step.part is not :lens(_))
+  has_infinity = layout.object.place is :infinity or layout.has_distant_screen
+  lacks_lens = has_infinity and layout.steps.all(step => step.part is not :lens(_))
   if makes_sense and not lacks_lens {
     expect parse(layout.text()) == layout
   } else {
@@ -104,12 +116,12 @@ test "any text is read or refused, with no panic" (words: List<Text>) {
 }
 
 test "a line is refused unless every word of it is kept" {
-  choices: [Str] = ["", "O@5", "80", "?", "L-50", "A12@90", "S", "S@99"]
-  last = each(choices)
+  choices: [Str] = ["", "O@5", "80", "?", "L-50", "A12@90", "S", "S@99", "S@inf"]
+  (object, last) = (each("O@1", "O@inf"), each(choices))
   for first in choices {
     for second in choices {
       for third in choices {
-        line = "O@1 {first} {second} {third} {last}".words().list().join(" ")
+        line = "{object} {first} {second} {third} {last}".words().list().join(" ")
         layout = parse(line) catch Mistake(_) { continue }
         expect layout.text() == line
       }

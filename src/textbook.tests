@@ -83,3 +83,11 @@ pub fn blur(last_image: Image, screen: Number) -> Number {
     :infinity(angle) => number(-1).over(angle)
   }
 }
+
+// The same for a screen at infinity, where the patch's size is an angle.
+pub fn blur_at_infinity(last_image: Image) -> Number {
+  match last_image {
+    :at(_, height) => number(1).over(height)
+    :infinity(_) => number(0)
+  }
+}

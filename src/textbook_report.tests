@@ -9,7 +9,13 @@ pub type Part = lens(Number) | opening(Number) | screen
 pub data Placed { part: Part, position: Number }
 
 // A distant object's height is in millimeters for each meter, and its origin is 0.
-pub data Bench { height: Number?, origin: Number, is_object_distant: Bool, parts: List<Placed> }
+pub data Bench {
+  height: Number?,
+  origin: Number,
+  is_object_distant: Bool,
+  parts: List<Placed>,
+  is_screen_distant: Bool,
+}
 
 fn signed(length: Number) -> Text {
   if length.rounded().sign() > 0 { "+{length.printed()}" } else { length.printed() }
@@ -54,7 +60,13 @@ pub fn Bench.gap_and_part(self, at: Size) -> Text {
   if at == 0 and @is_object_distant and gap.sign() == 0 { name } else { "{gap.printed()} {name}" }
 }
 
-pub fn Bench.lacks_lens(self) -> Bool { @is_object_distant and @lenses(@parts.size).is_empty() }
+pub fn Bench.finish(self) -> Str {
+  if @is_screen_distant { " S@inf" } else { "" }
+}
+
+fn Bench.has_inf(self) -> Bool { @is_object_distant or @is_screen_distant }
+
+pub fn Bench.lacks_lens(self) -> Bool { @has_inf() and @lenses(@parts.size).is_empty() }
 
 // The lenses among the first `count` parts, with positions counted from the object.
 fn Bench.lenses(self, count: Size) -> List<Lens> {
@@ -156,6 +168,12 @@ fn Bench.stop_line(self) -> Text {
 }
 
 fn Bench.screen_line(self) -> Text {
+  if @is_screen_distant {
+    :at(from_object, _) = @image_after(@parts.size) else return "The screen is in focus.\n"
+    position = @origin.plus(from_object).printed()
+    return "The screen is out of focus: the last image is at {position}, not at infinity.\n"
+  }
+
   screen = @parts.first_where(placed => placed.part is :screen) else return ""
   :at(from_object, _) = @image_after(@parts.size)
     else return "The screen is out of focus: the last image is at infinity.\n"
@@ -176,7 +194,7 @@ fn Bench.layout_lines(self) -> Text {
     rail.add(" {placed.name()}")
   }
 
-  "Gaps: {gaps}\nRail: {rail}\n"
+  "Gaps: {gaps}{@finish()}\nRail: {rail}{@finish()}\n"
 }
 
 fn Bench.light_lines(self) -> Text {
@@ -186,7 +204,7 @@ fn Bench.light_lines(self) -> Text {
 pub fn Bench.report(self) -> Text { "{@layout_lines()}\n{@light_lines()}" }
 
 // The gap before part `first` is unknown, and is 0 in `closed`. The parts from there slide, up to
-// but not including `end`. The last part is the screen.
+// but not including `end`. The last part is the screen, unless that's at infinity.
 pub data Puzzle { closed: Bench, first: Size, end: Size }
 
 fn Puzzle.at(self, gap: Number) -> Bench {
@@ -204,6 +222,10 @@ fn Puzzle.room(self) -> Number? {
 
 fn Puzzle.blur(self, gap: Number) -> Number {
   bench = @at(gap)
+  if bench.is_screen_distant {
+    return textbook.blur_at_infinity(bench.image_after(bench.parts.size))
+  }
+
   screen = bench.parts[bench.parts.size - 1].position.minus(bench.origin)
   textbook.blur(bench.image_after(bench.parts.size), screen)
 }

@@ -60,8 +60,10 @@ pub spec fn image(bench: Bench, count: Int) -> Image {
   if last.part is :lens(f) { before.through(last.position, f.value()) } else { before }
 }
 
-// Whether the last image is on the last part, which is the screen.
+// Whether the last image is on the screen, which is either at infinity or the last part.
 pub spec fn is_in_focus(bench: Bench) -> Bool {
+  if bench.has_distant_screen { return image(bench, bench.parts.size) is :infinity(_) }
+
   bench.parts.last() is some(screen)
     and image(bench, bench.parts.size) is :at(position, _)
     and position.top == screen.position * position.bottom
@@ -105,6 +107,11 @@ pub proof fn bending_moves_image(before: Beam, shown: Image, f: Int) {
     lead = (before.position - f) * position.bottom - position.top
     if lead == 0 { prove after.slope == 0 } else { prove after.slope != 0 }
   }
+}
+
+pub proof fn no_slope_is_infinity(beam: Beam, shown: Image) {
+  require beam.shows(shown)
+  claim (beam.slope == 0) == (shown is :infinity(_))
 }
 
 pub proof fn no_height_is_focus(beam: Beam, shown: Image) {
