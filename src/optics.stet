@@ -4,11 +4,15 @@ part proofs/optics
 
 import big { Integer }
 import ./exact { Exact }
+import ./layout { Object }
 import ./length { Length }
 import ./rail { Mount }
 import ./ray { Crossing, Ray }
 import ./surd { Surd }
 import ./thin_lens
+
+// A near object is compared with itself seen from this far off.
+pub const near_point_micrometers = 250_000
 
 // A part, and the ray as it leaves it.
 pub data Station { mount: Mount, ray: Crossing }
@@ -163,42 +167,54 @@ pub spec fn is_stop(station: Station, stations: [Station]) -> Bool {
 // Returns the opening that passes the narrowest cone or parallel beam from the foot of the object,
 // or all of them if there's a tie. That's the one that the ray fills the most. An opening at the
 // object or at an image passes every cone, so it's never a stop.
-pub fn aperture_stops(stations: [Station]) -> List<Mount> {
+pub fn aperture_stops(stations: [Station]) -> List<Station> {
   proved require have_one_root(stations)
-  claim every mount in result {
-    any station in stations { station.mount == mount and is_stop(station, stations) }
-  }
-
+  claim every stop in result { stations.has(stop) and is_stop(stop, stations) }
   claim every station in stations {
-    if is_stop(station, stations) { result.has(station.mount) }
+    if is_stop(station, stations) { result.has(station) }
   }
 
   claim result.is_empty() == every station in stations { not station.can_cut_light() }
 
-  var stops = List<Mount>(), fullest = Surd.of(Integer.from_int(0))
-  spec var chosen: List<Station> = []  // the stations of `stops`
+  var stops = List<Station>(), fullest = Surd.of(Integer.from_int(0))
   for at, station in stations {
-    invariant stops == chosen.map(stop => stop.mount)
-    invariant are_fullest(chosen, fullest.value(), stations, at)
+    invariant are_fullest(stops, fullest.value(), stations, at)
 
     :opening(diameter) = station.mount.part else continue
     if station.ray.height.sign() == 0 { continue }
 
     filled = station.ray.height.abs().mul(Surd.fraction(Integer.from_int(1), diameter))
     order = filled.sub(fullest).sign()
-    proof next_opening(chosen, fullest.value(), stations, at)
+    proof next_opening(stops, fullest.value(), stations, at)
     if order > 0 {
       stops.clear()
-      spec chosen = []
       fullest = filled
     }
 
-    if order >= 0 {
-      stops.push(station.mount)
-      spec chosen += [station]
-    }
+    if order >= 0 { stops.push(station) }
   }
 
-  proof fullest_are_stops(chosen, fullest.value(), stations)
+  proof fullest_are_stops(stops, fullest.value(), stations)
   stops
+}
+
+// Returns the diameter, before the first part, of the widest beam from a distant object that gets
+// through `stop`. For a near object, it's the angle of the widest cone. Either way, the light is
+// that many times as wide as the traced ray is high, all along the rail.
+pub fn beam_in(stop: Station) -> Surd {
+  :opening(diameter) = stop.mount.part else panic("a stop is an opening")
+  Surd.of(diameter).div(stop.ray.height.abs()) else panic("a stop isn't at an image")
+}
+
+// Returns the diameter at `last` of the light from the object's foot that just fills `stop`.
+pub fn beam_out(stop: Station, last: Crossing) -> Surd { beam_in(stop).mul(last.height.abs()) }
+
+// Returns none unless the light leaves parallel. It's negative if the image is inverted.
+pub fn angular_magnification(object: Object, last: Crossing) -> Surd? {
+  if last.slope.sign() != 0 { return none }
+
+  // A beam's angle grows by as much as its width shrinks. Left alone, the ray would meet the eye at
+  // this height.
+  unaided = Integer.from_int(if object.is_distant() { 1 } else { near_point_micrometers })
+  Surd.of(unaided).div(last.height) else panic("the ray isn't the axis")
 }

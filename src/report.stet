@@ -42,6 +42,10 @@ fn height_text(size: Length, magnification: Surd, object: Object) -> Text {
   extent_text(Surd.fraction(size, unit).mul(magnification.abs()))
 }
 
+fn way_up(magnification: Surd) -> Str {
+  if magnification.sign() < 0 { "inverted" } else { "upright" }
+}
+
 table kind_text(kind: Kind) -> Str {
   :real        => "real"
   :virtual     => "virtual"
@@ -57,8 +61,7 @@ fn finite_cells(image: Finite, object: Object) -> List<Text> {
   ]
 
   if object.size is some(size) { cells.push(height_text(size, image.magnification, object)) }
-  way_up = if image.magnification.sign() < 0 { "inverted" } else { "upright" }
-  cells + ["{way_up}, {kind_text(image.kind)}"]
+  cells + ["{way_up(image.magnification)}, {kind_text(image.kind)}"]
 }
 
 fn image_row(lens: Mount, image: Image, object: Object) -> List<Text> {
@@ -93,15 +96,30 @@ fn stations_of(mounts: [Mount], rays: [Ray], gap: Surd) -> List<Station> {
   List.filled_by(mounts.size, at => Station { mount: mounts[at], ray: rays[at].at(gap) })
 }
 
-fn stop_line(stations: [Station]) -> Text {
-  proved require optics.have_one_root(stations)
-
-  names = optics.aperture_stops(stations).map(stop => stop.as_step().text())
+fn stop_line(stops: [Station]) -> Text {
+  names = stops.map(stop => stop.mount.as_step().text())
   match names.size {
     0 => "No opening limits the light.\n"
     1 => "{names[0]} limits the light.\n"
     else => "{names.join(" and ")} limit the light equally.\n"
   }
+}
+
+// Stops that tie all pass the same light, so any one of them will do.
+fn beam_lines(object: Object, stops: [Station], last: Crossing) -> Text {
+  var text = ""
+  if object.is_distant() and stops.first() is some(stop) {
+    text.add("Beam in: {extent_text(optics.beam_in(stop))} mm wide.\n")
+  }
+
+  power = optics.angular_magnification(object, last) else return text
+  if stops.first() is some(stop) {
+    text.add("Beam out: {extent_text(optics.beam_out(stop, last))} mm wide.\n")
+  }
+
+  near_point = length.text(Integer.from_int(optics.near_point_micrometers))
+  basis = if object.is_distant() { "" } else { ", compared with the object at {near_point} mm" }
+  "{text}Angular magnification: {size_text(power)} ({way_up(power)}){basis}.\n"
 }
 
 fn has_lens(stations: [Station]) -> Bool { stations.any(station => station.mount.part is :lens(_)) }
@@ -129,9 +147,12 @@ fn distant_screen_line(last: Crossing) -> Text {
 // The rail may have been rounded, but what's said of the light comes from the exact `gap`.
 fn describe(rail: Rail, rays: [Ray], gap: Surd) -> Text {
   stations = stations_of(rail.mounts, rays, gap)
-  var text = "Gaps: {rail.as_gaps().text()}\nRail: {rail.as_positions().text()}\n\n"
-  text.add("{image_table(stations, rail.object)}\n{stop_line(stations)}")
+  stops = optics.aperture_stops(stations)
   last = stations.last() else panic("a layout has a part")
+  gaps = rail.as_gaps()
+  var text = "Gaps: {gaps.text()}\nRail: {rail.as_positions().text()}\n\n"
+  text.add("{image_table(stations, rail.object)}\n{stop_line(stops)}")
+  if gaps.has_infinity() { text.add(beam_lines(rail.object, stops, last.ray)) }
   if rail.has_distant_screen {
     text.add(distant_screen_line(last.ray))
   } else if last.mount.part is :screen {
@@ -193,7 +214,7 @@ fn describe_unsolved(slide: Slide, closed: Rail, rays: [Ray]) -> Text {
   }
 
   if not closed.mounts[slide.first..].any(mount => mount.part is :opening(_)) {
-    text.add("\n{stop_line(earlier)}")
+    text.add("\n{stop_line(optics.aperture_stops(earlier))}")
   }
 
   text

@@ -99,6 +99,44 @@ expect stop("O@inf A20 100 L+100 50 A12") == "A20@0 limits the light."
 expect stop("O@inf A25 100 L+100 50 A12") == "A12@150 limits the light."
 expect stop("O@inf L+100 100 A1") == "No opening limits the light."
 
+// The lines after the one about the limiting opening.
+fn ending(line: Str) -> List<Text> {
+  text = report(line)
+  rest = text.cut_text("the light").1 else panic("each of these speaks of the limiting opening")
+  rest.lines()[1..].map(each_line => "{each_line}")
+}
+
+// An opening in the light that leaves counts too, and one that ties changes nothing.
+expect ending(each("O@inf A25 0 L+200 250 L+50", "O@inf A25 0 L+200 250 L+50 9 A6.25"))
+  == ["Beam in: 25 mm wide.", "Beam out: 6.25 mm wide.", "Angular magnification: -4 (inverted)."]
+
+expect ending("O@inf A25 0 L+200 250 L+50 9 A2")
+  == ["Beam in: 8 mm wide.", "Beam out: 2 mm wide.", "Angular magnification: -4 (inverted)."]
+
+expect ending("O@inf A0.01 0 L+300 299 L-1") == [
+  "Beam in: 0.01 mm wide.",
+  "Beam out: 0.0000333 mm wide.",
+  "Angular magnification: 300 (upright).",
+]
+
+// An opening at an image, or at the object, gives the beam no width.
+expect ending("O@inf L+200 200 A1 50 L+50 10 S") == [
+  "Angular magnification: -4 (inverted).",
+  "The screen is out of focus: the last image is at infinity.",
+]
+
+expect ending("O 0 A1 50 L+50 S@inf") == [
+  "Angular magnification: 5 (upright), compared with the object at 250 mm.",
+  "The screen is in focus.",
+]
+
+// Light that's nearly parallel isn't parallel.
+expect ending("O@inf A25 0 L+200 250.001 L+50") == ["Beam in: 25 mm wide."]
+
+// An example gap has these lines, but not a line with no answer, or one with no inf.
+expect ending("O@inf A5 ? L+100 100 S") == ["Beam in: 5 mm wide.", "The screen is in focus."]
+expect ending(each("O@inf A5 0 L-100 ? S", "O 50 L+50 0 A5")).is_empty()
+
 expect report("O5 ? L+100 0 A20 S@500") == """
   Two gaps bring the screen into focus.
 

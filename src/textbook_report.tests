@@ -167,6 +167,44 @@ fn Bench.stop_line(self) -> Text {
   }
 }
 
+// Returns the diameter of the parallel light that leaves, by sending it back through the bench:
+// it's the widest beam that every opening passes, through the lenses that are after it.
+fn Bench.width_out(self) -> Number? {
+  var widths = List<Number>()
+  for at, placed in @parts {
+    :opening(diameter) = placed.part else continue
+    later = @lenses(@parts.size)[@lenses(at).size..]
+    opening = textbook.near_object(placed.position.minus(@origin))
+    :at(_, height) = textbook.image_through(opening, later) else continue
+    widths.push(diameter.times(height).abs())
+  }
+
+  least(widths)
+}
+
+fn least(widths: [Number]) -> Number? {
+  widths.first_where(width => not widths.any(other => other.is_below(width)))
+}
+
+fn Bench.beam_lines(self) -> Text {
+  if not @has_inf() { return "" }
+
+  var text = ""
+  width_in = least(List.filled_by(@parts.size, at => at).filter_map(at => @light_passed(at)))
+  if @is_object_distant and width_in is some(width) {
+    text.add("Beam in: {size(width)} mm wide.\n")
+  }
+
+  :infinity(angle) = @image_after(@parts.size) else return text
+  if @width_out() is some(width) { text.add("Beam out: {size(width)} mm wide.\n") }
+
+  // The light from the top of an upright object slopes down.
+  power = angle.over(if @is_object_distant { number(-1) } else { number(-1, 250) })
+  way_up = if power.sign() > 0 { "upright" } else { "inverted" }
+  basis = if @is_object_distant { "" } else { ", compared with the object at 250 mm" }
+  "{text}Angular magnification: {size(power)} ({way_up}){basis}.\n"
+}
+
 fn Bench.screen_line(self) -> Text {
   if @is_screen_distant {
     :at(from_object, _) = @image_after(@parts.size) else return "The screen is in focus.\n"
@@ -198,7 +236,7 @@ fn Bench.layout_lines(self) -> Text {
 }
 
 fn Bench.light_lines(self) -> Text {
-  "{@image_table(@lenses_among(0, @parts.size))}\n{@stop_line()}{@screen_line()}"
+  "{@image_table(@lenses_among(0, @parts.size))}\n{@stop_line()}{@beam_lines()}{@screen_line()}"
 }
 
 pub fn Bench.report(self) -> Text { "{@layout_lines()}\n{@light_lines()}" }
