@@ -30,12 +30,35 @@ Light goes from left to right. Lengths are in millimeters, with up to three deci
 | `A12` | an opening, and its diameter. For a lens's rim, write `L+100 0 A25` |
 | `S` | the screen, which comes last. Only a line with a `?` needs one |
 | `A12@230` | any part at a rail position, in place of the gap before it |
+| `O@inf` or `O9@inf` | a distant object, and its angle in milliradians. The gap after it counts from the rail's 0, and may be left out if it's 0 |
+| `S@inf` | a screen at infinity, such as a relaxed eye. It takes no gap before it |
 
 The `Gaps` and `Rail` lines can both be typed back in, and the two styles mix. A part with an `@` stays put while the parts between the `?` and it slide, which is how a line can have two answers:
 
     out/bench 'O20 ? L+100 S@450'                # the lens can be at 150 or at 300
     out/bench 'O@0 L+100@150 A12@230 S@450'      # rail positions, back to gaps
     out/bench 'O 100 L+100 60 L+50'              # the first image is at infinity
+
+With an end at infinity, a line can be a telescope, a beam expander, a collimator or a microscope. Here's a telescope:
+
+    $ out/bench 'O9@inf A25 0 L+200 ? L+50 S@inf'
+    One gap brings the screen into focus.
+
+    ? = 250 mm
+    Gaps: O9@inf A25 0 L+200 250 L+50 S@inf
+    Rail: O9@inf A25@0 L+200@0 L+50@250 S@inf
+
+    Lens      Image at  From lens  Combined f  Height  Kind
+    L+200@0        200       +200        +200     1.8  inverted, real
+    L+50@250  infinity
+
+    A25@0 limits the light.
+    Beam in: 25 mm wide.
+    Beam out: 6.25 mm wide.
+    Angular magnification: -4 (inverted).
+    The screen is in focus.
+
+`Combined f` is the effective focal length of all the lenses so far. `Beam in` is the widest parallel beam that gets through, and `Beam out` is how wide the light is when it leaves parallel. A near object's angular magnification compares it with itself seen from 250 mm.
 
 It exits with 0 after a report, 1 if no gap brings the screen into focus, 2 for a mistake in the line, and 3 if the report couldn't be written.
 

@@ -15,8 +15,12 @@ import ./shorthand
 //   A12      an opening and its diameter
 //   S        the screen, which comes last
 //   S@450    any part, held at a rail position in place of a gap
+//   O9@inf   a distant object, and its angle in milliradians if you like
+//   S@inf    a screen at infinity, such as a relaxed eye, with no gap before it
 //
 // 'O ? L+100 S@450' slides a lens between a fixed object and screen, and has two answers.
+//
+// 'O@inf A25 0 L+200 ? L+50 S@inf' focuses a telescope, and gives its angular magnification.
 data Options {
   layout: Words,  // the line, best put in quotes
 }

@@ -38,3 +38,11 @@ expect_exit 0 "$PROGRAM" "O $(repeat 300 '200 L+100 200 A5 ') ? L+100 S@120500"
 expect_line '? = 138.197 mm (rounded)'
 expect_line '? = 361.803 mm (rounded)'
 expect_line 'No opening limits the light.'
+
+# Nor over 300 telescopes in a row, each of which turns the view over and keeps the beam's width.
+telescopes=$(repeat 300 '0 L+100 200 L+100 ')
+expect_exit 0 "$PROGRAM" "O9@inf A25 $telescopes 0 L+100 ? L+50 L+100@60450 S@inf"
+expect_line '? = 169.098 mm (rounded)'
+expect_line 'Beam in: 25 mm wide.'
+expect_line 'Beam out: 9.549 mm wide.'
+expect_line 'Angular magnification: 2.618 (upright).'
