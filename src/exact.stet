@@ -135,6 +135,40 @@ pub proof fn signs_follow_arithmetic(x: Exact, y: Exact) {
   product_is_not_negative(x.whole, x.multiple, y.whole, y.multiple, r)
 }
 
+pub proof fn signs_multiply(x: Exact, y: Exact, r: Int) {
+  require x.has_radicand(r), y.has_radicand(r), r >= 0
+  claim x.times(y).sign() == x.sign() * y.sign()
+
+  product_sign(x.whole, x.multiple, y.whole, y.multiple, r)
+  product_parts(x, y, r)
+}
+
+pub proof fn multiplying_keeps_order(x: Exact, y: Exact, factor: Exact, r: Int) {
+  require x.has_radicand(r), y.has_radicand(r), factor.has_radicand(r), r >= 0, factor.sign() > 0
+  claim x.times(factor).compare(y.times(factor)) == x.compare(y)
+  claim factor.times(x).compare(factor.times(y)) == x.compare(y)
+
+  // The difference of the products is the difference times the factor.
+  ((a, b), c, d) = (difference(x, y), factor.whole, factor.multiple)
+  product_sign(a, b, c, d, r)
+  scaling_keeps_sign(a * c + b * d * r, a * d + b * c, r, factor.denominator)
+  compares_by_difference(x, y, r)
+  difference_of_products(x, y, factor, r)
+  compares_by_difference(x.times(factor), y.times(factor), r)
+  compares_by_difference(factor.times(x), factor.times(y), r)
+}
+
+pub proof fn same_numbers_tie(x: Exact, y: Exact) {
+  require x.is_same(y)
+  claim x.compare(y) == 0 and y.compare(x) == 0 and x.sign() == y.sign()
+
+  r = if x.multiple == 0 { y.radicand } else { x.radicand }
+  compares_by_difference(x, y, r)
+  compares_by_difference(y, x, r)
+  scaling_keeps_sign(x.whole, x.multiple, r, y.denominator)
+  scaling_keeps_sign(y.whole, y.multiple, r, x.denominator)
+}
+
 // Multiplying by (a - b√r) / (a² - b²r) undoes multiplying by a + b√r.
 pub proof fn conjugate_divides(x: Exact, y: Exact, inverse: Exact) {
   spec norm = y.whole * y.whole - y.multiple * y.multiple * y.radicand
@@ -149,6 +183,11 @@ pub proof fn conjugate_divides(x: Exact, y: Exact, inverse: Exact) {
 pub proof fn unscaling_is_undone(x: Exact, scale: Int, target: Exact) {
   require scale != 0, x.is_same(target)
   claim x.times(fraction(1, scale)).times(whole(scale)).is_same(target)
+}
+
+pub proof fn share_is_whole(x: Exact, y: Exact, n: Int) {
+  require n > 0, x.times(y).is_same(whole(n))
+  claim x.times(y.times(fraction(1, n))).is_same(whole(1))
 }
 
 pub proof fn same_fraction(x: Exact, y: Exact, top: Int, bottom: Int) {

@@ -198,12 +198,23 @@ pub fn aperture_stops(stations: [Station]) -> List<Station> {
   stops
 }
 
+// Whether light that's `width` times as wide as the traced ray is high gets through this part.
+pub spec fn Station.passes(self, width: Exact) -> Bool {
+  exact.whole(1).compare(width.times(@fill())) >= 0
+}
+
 // Returns the diameter, before the first part, of the widest beam from a distant object that gets
 // through `stop`. For a near object, it's the angle of the widest cone. Either way, the light is
 // that many times as wide as the traced ray is high, all along the rail.
 pub fn beam_in(stop: Station) -> Surd {
+  claim result.value().times(stop.fill()).is_same(exact.whole(1))
+  claim result.value().has_radicand(stop.ray.height.radicand.value())
+
   :opening(diameter) = stop.mount.part else panic("a stop is an opening")
-  Surd.of(diameter).div(stop.ray.height.abs()) else panic("a stop isn't at an image")
+  height = stop.ray.height.abs()
+  width = Surd.of(diameter).div(height) else panic("a stop isn't at an image")
+  proof exact.share_is_whole(width.value(), height.value(), diameter.value())
+  width
 }
 
 // Returns the diameter at `last` of the light from the object's foot that just fills `stop`.
@@ -217,4 +228,20 @@ pub fn angular_magnification(object: Object, last: Crossing) -> Surd? {
   // this height.
   unaided = Integer.from_int(if object.is_distant() { 1 } else { near_point_micrometers })
   Surd.of(unaided).div(last.height) else panic("the ray isn't the axis")
+}
+
+// A beam that's as wide as `beam_in` gets through every opening, and no wider one does.
+pub proof fn beam_in_is_widest(stations: [Station], stop: Station, width: Surd, r: Int) {
+  require every station in stations { station.ray.height.value().has_radicand(r) }, r >= 0
+  require stations.has(stop), is_stop(stop, stations), beam_in(stop) == width
+
+  claim every station in stations { station.passes(width.value()) } by {
+    fuller_opening_passes_less(stop, station, width.value(), r)
+  }
+
+  claim every wider: Exact {
+    if wider.has_radicand(r) and wider.compare(width.value()) > 0 { not stop.passes(wider) }
+  } by {
+    wider_beam_is_cut(stop, width.value(), wider, r)
+  }
 }

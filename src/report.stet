@@ -90,7 +90,9 @@ fn image_table(stations: [Station], object: Object, further_lens: Surd? = none) 
 fn stations_of(mounts: [Mount], rays: [Ray], gap: Surd) -> List<Station> {
   claim result.size == mounts.size and optics.have_one_root(result)
   claim every at, station in result {
-    station.mount == mounts[at] and rays[at].gives(gap, station.ray)
+    station.mount == mounts[at]
+      and rays[at].gives(gap, station.ray)
+      and station.ray.height.value().has_radicand(gap.radicand.value())
   }
 
   List.filled_by(mounts.size, at => Station { mount: mounts[at], ray: rays[at].at(gap) })

@@ -160,6 +160,7 @@ pub fn Surd.mul(self, other: Surd) -> Surd {
 pub fn Surd.div(self, other: Surd) -> Surd? {
   claim (result is none) == (other.value().sign() == 0)
   claim if result is some(ratio) { ratio.value().times(other.value()).is_same(@value()) }
+  claim if result is some(ratio) and @multiple.is_zero() { ratio.radicand == other.radicand }
 
   if other.sign() == 0 { return none }
 

@@ -120,6 +120,68 @@ proof fn product_is_not_negative(a: Int, b: Int, c: Int, d: Int, r: Int) {
   }
 }
 
+proof fn product_is_positive(a: Int, b: Int, c: Int, d: Int, r: Int) {
+  require squared(a, b, r) > 0, squared(c, d, r) > 0, r >= 0
+  claim squared(a * c + b * d * r, a * d + b * c, r) > 0
+
+  (whole_part, multiple) = (a * c + b * d * r, a * d + b * c)
+  if a >= 0 and b >= 0 {
+    plain_product_sign(a, b, c, d, r)
+  } else if r > 0 and squared(whole_part, multiple, r) <= 0 {
+    prove a * b < 0
+    plain_product_sign(a.abs(), b.abs(), -whole_part, -multiple, r)
+    norm = squared(a, b, r)
+    prove a.abs() * -whole_part + b.abs() * -multiple * r == -(c * norm)
+    prove a.abs() * -multiple + b.abs() * -whole_part == -(d * norm)
+    scaling_keeps_sign(c, d, r, norm)
+    negating_flips_sign(c * norm, d * norm, r)
+  }
+}
+
+proof fn product_sign(a: Int, b: Int, c: Int, d: Int, r: Int) {
+  require r >= 0
+  claim squared(a * c + b * d * r, a * d + b * c, r).sign()
+    == squared(a, b, r).sign() * squared(c, d, r).sign()
+
+  // Turn each number so that it isn't negative. One that's 0 can be turned either way.
+  (first, second) = (squared(a, b, r), squared(c, d, r))
+  negating_flips_sign(a, b, r)
+  negating_flips_sign(c, d, r)
+  negating_flips_sign(a * c + b * d * r, a * d + b * c, r)
+  if first >= 0 and second >= 0 { product_is_not_negative(a, b, c, d, r) }
+  if first >= 0 and second <= 0 { product_is_not_negative(a, b, -c, -d, r) }
+  if first <= 0 and second >= 0 { product_is_not_negative(-a, -b, c, d, r) }
+  if first <= 0 and second <= 0 { product_is_not_negative(-a, -b, -c, -d, r) }
+  if first > 0 and second > 0 { product_is_positive(a, b, c, d, r) }
+  if first > 0 and second < 0 { product_is_positive(a, b, -c, -d, r) }
+  if first < 0 and second > 0 { product_is_positive(-a, -b, c, d, r) }
+  if first < 0 and second < 0 { product_is_positive(-a, -b, -c, -d, r) }
+}
+
+pub proof fn product_parts(x: Exact, y: Exact, r: Int) {
+  require x.has_radicand(r), y.has_radicand(r)
+  claim x.times(y).has_radicand(r)
+  claim x.times(y).whole == x.whole * y.whole + x.multiple * y.multiple * r
+}
+
+proof fn difference_of_products(x: Exact, y: Exact, factor: Exact, r: Int) {
+  spec gap = difference(x, y)
+  spec scaled = (
+    (gap.0 * factor.whole + gap.1 * factor.multiple * r) * factor.denominator,
+    (gap.0 * factor.multiple + gap.1 * factor.whole) * factor.denominator,
+  )
+
+  require x.has_radicand(r), y.has_radicand(r), factor.has_radicand(r)
+
+  claim difference(x.times(factor), y.times(factor)) == scaled
+  claim difference(factor.times(x), factor.times(y)) == scaled
+
+  product_parts(x, factor, r)
+  product_parts(y, factor, r)
+  product_parts(factor, x, r)
+  product_parts(factor, y, r)
+}
+
 // The whole part and the multiple of x - y, once the denominators are cleared.
 spec fn difference(x: Exact, y: Exact) -> (Int, Int) {
   (

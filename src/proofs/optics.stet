@@ -1,4 +1,4 @@
-// Why the search in `aperture_stops` finds just the stops.
+// Why the search in `aperture_stops` finds just the stops, and why a stop sets the beam's width.
 
 part of optics
 
@@ -57,4 +57,52 @@ proof fn fullest_are_stops(chosen: [Station], fullest: Exact, stations: [Station
   } by {
     exact.order_reverses(station.fill(), fullest)
   }
+}
+
+proof fn fill_is_positive(station: Station, r: Int) {
+  require station.ray.height.value().has_radicand(r), r >= 0
+  claim station.fill().has_radicand(r)
+  claim station.fill().sign() == if station.can_cut_light() { 1 } else { 0 }
+}
+
+proof fn fuller_opening_passes_less(stop: Station, other: Station, width: Exact, r: Int) {
+  require stop.ray.height.value().has_radicand(r), other.ray.height.value().has_radicand(r), r >= 0
+  require width.has_radicand(r), width.times(stop.fill()).is_same(exact.whole(1))
+  require stop.can_cut_light(), if other.can_cut_light() { stop.fill().compare(other.fill()) >= 0 }
+
+  claim other.passes(width)
+
+  (one, at_stop, at_other) = (exact.whole(1), width.times(stop.fill()), width.times(other.fill()))
+  fill_is_positive(stop, r)
+  fill_is_positive(other, r)
+  exact.product_parts(width, stop.fill(), r)
+  exact.product_parts(width, other.fill(), r)
+  exact.same_numbers_tie(at_stop, one)
+  exact.signs_multiply(width, stop.fill(), r)
+  prove width.sign() > 0
+  if not other.can_cut_light() {
+    exact.order_reverses(stop.fill(), exact.whole(0))
+    exact.order_reverses(other.fill(), exact.whole(0))
+    exact.order_is_transitive(stop.fill(), exact.whole(0), other.fill())
+  }
+
+  exact.multiplying_keeps_order(stop.fill(), other.fill(), width, r)
+  exact.order_is_transitive(one, at_stop, at_other)
+}
+
+proof fn wider_beam_is_cut(stop: Station, width: Exact, wider: Exact, r: Int) {
+  require stop.ray.height.value().has_radicand(r), stop.can_cut_light(), r >= 0
+  require width.has_radicand(r), width.times(stop.fill()).is_same(exact.whole(1))
+  require wider.has_radicand(r), wider.compare(width) > 0
+
+  claim not stop.passes(wider)
+
+  (one, filled, overfilled) = (exact.whole(1), width.times(stop.fill()), wider.times(stop.fill()))
+  fill_is_positive(stop, r)
+  exact.product_parts(width, stop.fill(), r)
+  exact.product_parts(wider, stop.fill(), r)
+  exact.same_numbers_tie(filled, one)
+  exact.multiplying_keeps_order(wider, width, stop.fill(), r)
+  exact.order_is_transitive(overfilled, filled, one)
+  exact.order_reverses(overfilled, one)
 }
