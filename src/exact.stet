@@ -190,6 +190,30 @@ pub proof fn share_is_whole(x: Exact, y: Exact, n: Int) {
   claim x.times(y.times(fraction(1, n))).is_same(whole(1))
 }
 
+pub proof fn sizes_cancel(x: Exact, y: Exact, inverse: Exact, r: Int) {
+  require x.has_radicand(r), y.has_radicand(r), inverse.has_radicand(r), r >= 0
+  require inverse.times(y).is_same(whole(1))
+
+  claim x.times(y.abs()).times(inverse.abs()).is_same(x)
+
+  // The two have the same sign, so their sizes multiply to 1 too.
+  same_numbers_tie(inverse.times(y), whole(1))
+  signs_multiply(inverse, y, r)
+  prove inverse.abs().times(y.abs()).is_same(whole(1))
+  inverse_undoes(x, y.abs(), inverse.abs(), r)
+}
+
+proof fn inverse_undoes(x: Exact, y: Exact, inverse: Exact, r: Int) {
+  require x.has_radicand(r), y.has_radicand(r), inverse.has_radicand(r)
+  require inverse.times(y).is_same(whole(1))
+
+  claim x.times(y).times(inverse).is_same(x)
+
+  product_parts(inverse, y, r)
+  product_parts(x, y, r)
+  product_parts(x.times(y), inverse, r)
+}
+
 pub proof fn same_fraction(x: Exact, y: Exact, top: Int, bottom: Int) {
   require x.is_same(y), y.is_fraction(top, bottom)
   claim x.is_fraction(top, bottom)

@@ -218,10 +218,21 @@ pub fn beam_in(stop: Station) -> Surd {
 }
 
 // Returns the diameter at `last` of the light from the object's foot that just fills `stop`.
-pub fn beam_out(stop: Station, last: Crossing) -> Surd { beam_in(stop).mul(last.height.abs()) }
+pub fn beam_out(stop: Station, last: Crossing) -> Surd {
+  claim result.value() == beam_in(stop).value().times(last.height.value().abs())
+
+  beam_in(stop).mul(last.height.abs())
+}
 
 // Returns none unless the light leaves parallel. It's negative if the image is inverted.
 pub fn angular_magnification(object: Object, last: Crossing) -> Surd? {
+  claim (result is none) == (last.slope.value().sign() != 0)
+  claim if result is some(power) {
+    unaided = if object.place is :infinity { 1 } else { 250_000 }
+    power.value().times(last.height.value()).is_same(exact.whole(unaided))
+      and power.value().has_radicand(last.height.radicand.value())
+  }
+
   if last.slope.sign() != 0 { return none }
 
   // A beam's angle grows by as much as its width shrinks. Left alone, the ray would meet the eye at
@@ -243,5 +254,73 @@ pub proof fn beam_in_is_widest(stations: [Station], stop: Station, width: Surd, 
     if wider.has_radicand(r) and wider.compare(width.value()) > 0 { not stop.passes(wider) }
   } by {
     wider_beam_is_cut(stop, width.value(), wider, r)
+  }
+}
+
+// If a distant object's light leaves parallel, its width in is its width out times the size of the
+// angular magnification.
+pub proof fn widths_give_magnification(
+  object: Object,
+  stop: Station,
+  last: Crossing,
+  power: Surd,
+  r: Int,
+) {
+  spec width_in = beam_in(stop).value()
+  spec width_out = beam_out(stop, last).value()
+
+  require object.place is :infinity, angular_magnification(object, last) == some(power)
+  require stop.ray.height.value().has_radicand(r), last.height.value().has_radicand(r), r >= 0
+  require beam_out(stop, last) returns _
+
+  claim width_out.times(power.value().abs()).is_same(width_in)
+
+  exact.sizes_cancel(width_in, last.height.value(), power.value(), r)
+}
+
+// The angular magnification is the textbook's, if the unknown gap is a whole number of micrometers.
+pub proof fn magnification_is_textbooks(
+  object: Object,
+  last: Crossing,
+  traced: Ray,
+  gap: Surd,
+  micrometers: Length,
+  textbook: thin_lens.Image,
+) {
+  spec found = angular_magnification(object, last)
+
+  require traced.gives(gap, last), gap.is_exactly(micrometers)
+  require traced.beam(micrometers).shows(textbook), angular_magnification(object, last) returns _
+
+  claim match textbook {
+    :at(_, _) => found is none
+    :infinity(angle) => {
+      power = thin_lens.angular_magnification(object.place, angle)
+      found is some(exact_power) and exact_power.value().is_fraction(power.top, power.bottom)
+    }
+  }
+
+  beam = traced.beam(micrometers)
+  ray.crossing_is_beam(traced, gap, micrometers, last)
+  thin_lens.no_slope_is_infinity(beam, textbook)
+  exact.same_fraction(last.slope.value(), last.slope.value(), beam.slope, beam.scale)
+  if found is some(exact_power) and textbook is :infinity(angle) {
+    unaided = if object.place is :infinity { 1 } else { 250_000 }
+    power = thin_lens.angular_magnification(object.place, angle)
+    exact.fractions_divide(
+      exact_power.value(),
+      last.height.value(),
+      exact.whole(unaided),
+      beam.height,
+      beam.scale,
+      unaided * beam.scale,
+    )
+    exact.equal_fractions(
+      exact_power.value(),
+      unaided * beam.scale,
+      beam.height,
+      power.top,
+      power.bottom,
+    )
   }
 }

@@ -60,6 +60,14 @@ pub spec fn image(bench: Bench, count: Int) -> Image {
   if last.part is :lens(f) { before.through(last.position, f.value()) } else { before }
 }
 
+// The angle of an image at infinity, over the object's own. A near object is seen from 250 mm.
+pub spec fn angular_magnification(place: Place, angle: Ratio) -> Ratio {
+  angle.over(match object(place) {
+    :infinity(own) => own
+    :at(_, height) => height.over(whole(-250_000))
+  })
+}
+
 // Whether the last image is on the screen, which is either at infinity or the last part.
 pub spec fn is_in_focus(bench: Bench) -> Bool {
   if bench.has_distant_screen { return image(bench, bench.parts.size) is :infinity(_) }
