@@ -140,7 +140,6 @@ pub proof fn signs_multiply(x: Exact, y: Exact, r: Int) {
   claim x.times(y).sign() == x.sign() * y.sign()
 
   product_sign(x.whole, x.multiple, y.whole, y.multiple, r)
-  product_parts(x, y, r)
 }
 
 pub proof fn multiplying_keeps_order(x: Exact, y: Exact, factor: Exact, r: Int) {
@@ -199,7 +198,6 @@ pub proof fn sizes_cancel(x: Exact, y: Exact, inverse: Exact, r: Int) {
   // The two have the same sign, so their sizes multiply to 1 too.
   same_numbers_tie(inverse.times(y), whole(1))
   signs_multiply(inverse, y, r)
-  prove inverse.abs().times(y.abs()).is_same(whole(1))
   inverse_undoes(x, y.abs(), inverse.abs(), r)
 }
 

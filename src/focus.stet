@@ -56,7 +56,6 @@ pub proof fn no_blur_is_focus(ray: Ray, layout: Layout) {
   } by {
     bench = layout.with_gap(gap.value())
     thin_lens.no_height_is_focus(ray.beam(gap), thin_lens.image(bench, layout.steps.size))
-    thin_lens.no_slope_is_infinity(ray.beam(gap), thin_lens.image(bench, layout.steps.size))
   }
 }
 

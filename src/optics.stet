@@ -302,7 +302,6 @@ pub proof fn magnification_is_textbooks(
 
   beam = traced.beam(micrometers)
   ray.crossing_is_beam(traced, gap, micrometers, last)
-  thin_lens.no_slope_is_infinity(beam, textbook)
   exact.same_fraction(last.slope.value(), last.slope.value(), beam.slope, beam.scale)
   if found is some(exact_power) and textbook is :infinity(angle) {
     unaided = if object.place is :infinity { 1 } else { 250_000 }

@@ -117,11 +117,6 @@ pub proof fn bending_moves_image(before: Beam, shown: Image, f: Int) {
   }
 }
 
-pub proof fn no_slope_is_infinity(beam: Beam, shown: Image) {
-  require beam.shows(shown)
-  claim (beam.slope == 0) == (shown is :infinity(_))
-}
-
 pub proof fn no_height_is_focus(beam: Beam, shown: Image) {
   require beam.shows(shown)
   claim (beam.height == 0)

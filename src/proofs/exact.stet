@@ -128,6 +128,7 @@ proof fn product_is_positive(a: Int, b: Int, c: Int, d: Int, r: Int) {
   if a >= 0 and b >= 0 {
     plain_product_sign(a, b, c, d, r)
   } else if r > 0 and squared(whole_part, multiple, r) <= 0 {
+    // As above, multiplying by |a| + |b|√r turns a + b√r into a whole number, here a positive one.
     prove a * b < 0
     plain_product_sign(a.abs(), b.abs(), -whole_part, -multiple, r)
     norm = squared(a, b, r)
@@ -145,9 +146,6 @@ proof fn product_sign(a: Int, b: Int, c: Int, d: Int, r: Int) {
 
   // Turn each number so that it isn't negative. One that's 0 can be turned either way.
   (first, second) = (squared(a, b, r), squared(c, d, r))
-  negating_flips_sign(a, b, r)
-  negating_flips_sign(c, d, r)
-  negating_flips_sign(a * c + b * d * r, a * d + b * c, r)
   if first >= 0 and second >= 0 { product_is_not_negative(a, b, c, d, r) }
   if first >= 0 and second <= 0 { product_is_not_negative(a, b, -c, -d, r) }
   if first <= 0 and second >= 0 { product_is_not_negative(-a, -b, c, d, r) }
@@ -158,7 +156,7 @@ proof fn product_sign(a: Int, b: Int, c: Int, d: Int, r: Int) {
   if first < 0 and second < 0 { product_is_positive(-a, -b, -c, -d, r) }
 }
 
-pub proof fn product_parts(x: Exact, y: Exact, r: Int) {
+proof fn product_parts(x: Exact, y: Exact, r: Int) {
   require x.has_radicand(r), y.has_radicand(r)
   claim x.times(y).has_radicand(r)
   claim x.times(y).whole == x.whole * y.whole + x.multiple * y.multiple * r
@@ -175,11 +173,6 @@ proof fn difference_of_products(x: Exact, y: Exact, factor: Exact, r: Int) {
 
   claim difference(x.times(factor), y.times(factor)) == scaled
   claim difference(factor.times(x), factor.times(y)) == scaled
-
-  product_parts(x, factor, r)
-  product_parts(y, factor, r)
-  product_parts(factor, x, r)
-  product_parts(factor, y, r)
 }
 
 // The whole part and the multiple of x - y, once the denominators are cleared.

@@ -75,11 +75,8 @@ proof fn fuller_opening_passes_less(stop: Station, other: Station, width: Exact,
   (one, at_stop, at_other) = (exact.whole(1), width.times(stop.fill()), width.times(other.fill()))
   fill_is_positive(stop, r)
   fill_is_positive(other, r)
-  exact.product_parts(width, stop.fill(), r)
-  exact.product_parts(width, other.fill(), r)
   exact.same_numbers_tie(at_stop, one)
   exact.signs_multiply(width, stop.fill(), r)
-  prove width.sign() > 0
   if not other.can_cut_light() {
     exact.order_reverses(stop.fill(), exact.whole(0))
     exact.order_reverses(other.fill(), exact.whole(0))
@@ -99,10 +96,7 @@ proof fn wider_beam_is_cut(stop: Station, width: Exact, wider: Exact, r: Int) {
 
   (one, filled, overfilled) = (exact.whole(1), width.times(stop.fill()), wider.times(stop.fill()))
   fill_is_positive(stop, r)
-  exact.product_parts(width, stop.fill(), r)
-  exact.product_parts(wider, stop.fill(), r)
   exact.same_numbers_tie(filled, one)
   exact.multiplying_keeps_order(wider, width, stop.fill(), r)
   exact.order_is_transitive(overfilled, filled, one)
-  exact.order_reverses(overfilled, one)
 }
