@@ -40,19 +40,25 @@ pub fn Layout.has_lens(self) -> Bool { @steps.any(step => step.part is :lens(_))
 // There's at least one part, and a screen can only be the last. At most one gap is unknown, and
 // then there has to be a screen. With anything at infinity, there has to be a lens.
 pub spec fn Layout.makes_sense(self) -> Bool {
-  @steps.size > 0 and (@has_lens() or not @has_infinity()) and every at, step in @steps {
-    (step.part is not :screen or (at == @steps.size - 1 and not @has_distant_screen))
-      and (step.spacing is not :unknown
-        or ((@steps[@steps.size - 1].part is :screen or @has_distant_screen)
-          and every earlier in 0..at { @steps[earlier].spacing is not :unknown }))
-  }
+  needs_lens = @object.place is :infinity or @has_distant_screen
+  @steps.size > 0
+    and (not needs_lens or any step in @steps { step.part is :lens(_) })
+    and every at, step in @steps {
+      (step.part is not :screen or (at == @steps.size - 1 and not @has_distant_screen))
+        and (step.spacing is not :unknown
+          or ((@steps[@steps.size - 1].part is :screen or @has_distant_screen)
+            and every earlier in 0..at { @steps[earlier].spacing is not :unknown }))
+    }
 }
 
 // Where the line has reached after its first `count` steps, with `gap` in place of a `?`.
 pub spec fn Layout.reach(self, count: Int, gap: Int) -> Int {
   decreases count
 
-  if count <= 0 or count > @steps.size { return @object.origin().value() }
+  if count <= 0 or count > @steps.size {
+    return if @object.place is :at(position) { position.value() } else { 0 }
+  }
+
   match @steps[count - 1].spacing {
     :gap(known) => @reach(count - 1, gap) + known.value()
     :unknown => @reach(count - 1, gap) + gap
