@@ -66,27 +66,29 @@ It exits with 0 after a report, 1 if no gap brings the screen into focus, 2 for 
 
 The arithmetic is exact, square roots included, and numbers are only rounded to be printed.
 
-**Proved:**
+**Proved,** with either end at infinity, both or neither:
 - A solved gap is never negative, before or after rounding, and never moves one part past another. It's rounded to the nearest 0.001 mm.
 - The equation that's solved is the line's own: it's the one that the thin-lens equation gives, lens by lens, with the gap written in place of the `?`. The room for the gap is just what keeps the line's parts in order.
 - The answers are exactly those roots of that equation that fit, so neither of two is dropped, and none is given twice. That's by the usual count of a quadratic's roots. Without relying on the count, no gap of a whole 0.001 mm that fits and is in focus is ever left out, or met with "No gap".
 - An answer that's a whole 0.001 mm fits and is in focus, by the thin-lens equation. "Every gap" is only the verdict if every such gap is in focus.
 - A line that's been read is refused only if its parts are out of order, and its `?` always gets one of those verdicts.
 - The traced ray follows the whole line, and each image is worked out from it at the exact gap.
-- An image's position and magnification, and whether it's at infinity, are just what the thin-lens equation gives, if the line has no `?` or the answer is a whole 0.001 mm. For a rounded answer, that last comparison is only tested.
+- An image's position and magnification, and whether it's at infinity, are just what the thin-lens equation gives, if the line has no `?` or the answer is a whole 0.001 mm. So are the angular magnification and, for a distant object, the image's height for each unit of angle, from which `Combined f` is printed. For a rounded answer, those comparisons are only tested.
 - The limiting openings are just those that the ray fills the most, ties included. There's always one, unless the ray meets the axis at every opening.
+- A beam as wide as `Beam in`, before rounding, gets through every opening, and no wider one does. If it leaves parallel, its width in over its width out is the angular magnification's size.
 - Adding, subtracting, multiplying, dividing and comparing are exact, square roots included.
 - Converting gaps to rail positions and back gives the same layout.
-- A line that's accepted keeps all of its words, in order. It has no second `?`, no `?` without a screen, and no part after the screen.
+- A line that's accepted keeps all of its words, in order, and gains nothing but a gap of 0 after `O@inf`. It has no second `?`, no `?` without a screen, no part after the screen, and no `inf` without a lens.
 
 The proofs stop at the numbers. They don't cover reading a length or a part from its word, or which of them go where in the report, and how they're printed there.
 
 **Tested,** by examples, and by comparing whole reports, digit for digit, with a separate textbook model on generated benches:
 - Every printed number, and how many places it has.
 - Each image's height, its kind and which way up it is, the line that names the limiting opening, and the line about the screen.
+- `Combined f`, a near object's `Beam out`, and which reports get the beam and angular magnification lines.
 - Which answers are marked "(rounded)", and which way a half is rounded.
 - The rest of the report when no gap, or every gap, is in focus, including which images it can still give.
 
-Those benches have a `?` in each place or none, answers with square roots, held parts, object heights, objects away from 0, fractions of a millimeter and huge lengths. Other tests cover reading and printing a line, that a good line is accepted, and the reason that a mistyped one is given.
+Those benches have a `?` in each place or none, answers with square roots, held parts, object heights, objects away from 0, either end or both at infinity, fractions of a millimeter and huge lengths. Other tests cover reading and printing a line, that `Gaps` and `Rail` lines type back in as the same layout, that a good line is accepted, and the reason that a mistyped one is given.
 
 **Checked on every call,** where a failure would stop the program and not give a wrong answer: the whole-number square root, that the equation is at most quadratic, that numbers which are combined have the same root, and that no denominator is 0.
