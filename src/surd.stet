@@ -240,6 +240,12 @@ spec fn Surd.excess_over_halves(self, halves: Int) -> Int {
     + signed_square(2 * @multiple.value()) * @radicand.value()
 }
 
+// Returns -1, 0 or 1, as this number is less than, equal to or greater than `halves` / 2.
+pub fn Surd.compare_halves(self, halves: Integer) -> Int {
+  doubled = Surd { ..self, whole: @whole.mul_int(2), multiple: @multiple.mul_int(2) }
+  doubled.compare(halves)
+}
+
 // Whether no whole number is nearer to this than `n` is.
 pub spec fn Surd.rounds_to(self, n: Int) -> Bool {
   opaque
@@ -267,7 +273,6 @@ pub fn Surd.rounded(self) -> Integer {
   proof halves_agree(self, below.value() + 1)
   if @compare(below) == 0 { return below }
 
-  doubled = Surd { ..self, whole: @whole.mul_int(2), multiple: @multiple.mul_int(2) }
-  past_half = doubled.compare(below.mul_int(2).add_int(1))
+  past_half = @compare_halves(below.mul_int(2).add_int(1))
   if past_half > 0 or (past_half == 0 and not below.negative) { below.add_int(1) } else { below }
 }
