@@ -127,23 +127,28 @@ fn beam_lines(object: Object, stops: [Station], last: Crossing) -> Text {
 fn has_lens(stations: [Station]) -> Bool { stations.any(station => station.mount.part is :lens(_)) }
 
 // With no lens, the light comes straight from the object.
-fn screen_line(screen: Station, has_image: Bool) -> Text {
-  distance = screen.ray.distance_to_axis()
-    else return "The screen is out of focus: the last image is at infinity.\n"
-  if distance.sign() == 0 { return "The screen is in focus.\n" }
+fn near_screen_state(screen: Crossing, has_image: Bool) -> Text {
+  distance = screen.distance_to_axis() else return "out of focus: the last image is at infinity"
+  if distance.sign() == 0 { return "in focus" }
 
   shown = distance.rounded()
-  if shown.is_zero() { return "The screen is in focus, to the nearest 0.001 mm.\n" }
+  if shown.is_zero() { return "in focus, to the nearest 0.001 mm" }
 
   side = if shown.negative { "before" } else { "beyond" }
   source = if has_image { "the last image" } else { "the object" }
-  "The screen is out of focus: {source} is {length.text(shown.abs())} mm {side} it.\n"
+  "out of focus: {source} is {length.text(shown.abs())} mm {side} it"
 }
 
-fn distant_screen_line(last: Crossing) -> Text {
-  distance = last.distance_to_axis() else return "The screen is in focus.\n"
+fn distant_screen_state(last: Crossing) -> Text {
+  distance = last.distance_to_axis() else return "in focus"
   position = length.text(last.position.add(distance).rounded())
-  "The screen is out of focus: the last image is at {position}, not at infinity.\n"
+  "out of focus: the last image is at {position}, not at infinity"
+}
+
+// Finishes the sentence "The screen is". `last` is the ray as it leaves the rail's last mount.
+fn screen_state(rail: Rail, last: Crossing) -> Text {
+  if rail.has_distant_screen { return distant_screen_state(last) }
+  near_screen_state(last, rail.mounts.any(mount => mount.part is :lens(_)))
 }
 
 // The rail may have been rounded, but what's said of the light comes from the exact `gap`.
@@ -155,10 +160,8 @@ fn describe(rail: Rail, rays: [Ray], gap: Surd) -> Text {
   var text = "Gaps: {gaps.text()}\nRail: {rail.as_positions().text()}\n\n"
   text.add("{image_table(stations, rail.object)}\n{stop_line(stops)}")
   if gaps.has_infinity() { text.add(beam_lines(rail.object, stops, last.ray)) }
-  if rail.has_distant_screen {
-    text.add(distant_screen_line(last.ray))
-  } else if last.mount.part is :screen {
-    text.add(screen_line(last, has_lens(stations)))
+  if rail.has_distant_screen or last.mount.part is :screen {
+    text.add("The screen is {screen_state(rail, last.ray)}.\n")
   }
 
   text
