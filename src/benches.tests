@@ -1,5 +1,8 @@
-// Compares whole reports with the textbook's, digit for digit, on generated benches.
+// Compares whole reports with the textbook's, digit for digit, on generated benches. Each is tried
+// with marks and without.
 
+import big { Integer }
+import ./marks { Pitch }
 import ./report { Report }
 import ./shorthand
 import ./textbook_number { Number, number }
@@ -31,6 +34,10 @@ table Ends       | is_object_distant: Bool | is_screen_distant: Bool {
   both_distant   | true                    | true
 }
 
+// Marks that are half a unit apart, or a few such halves, often tie, or leave none that fits.
+type Marks = half_units(Halves) | micrometers(Micrometers)
+type Halves = Int where 1 <= it <= 16
+
 type Plan {
   unit: Unit = :whole,
   height: Micrometers? = none,
@@ -40,11 +47,19 @@ type Plan {
   is_screen_held: Bool = false,
   // This is added to one gap, to give near misses and numbers that aren't round.
   extra: (Steps, Micrometers)? = none,
+  marks: Marks = :half_units(8),
 }
 
 fn millimeters(micrometers: Int) -> Number { number(micrometers, 1000) }
 
 fn Plan.units(self, count: Int) -> Number { millimeters(@unit.micrometers).times(number(count)) }
+
+fn Plan.pitch_micrometers(self) -> Int {
+  match @marks {
+    :half_units(count) => (@unit.micrometers * count).ceil_div(2)
+    :micrometers(count) => count
+  }
+}
 
 fn Plan.gap_before(self, at: Size) -> Number {
   gap = @units(@pieces.get(at)?.steps else @screen)
@@ -105,10 +120,28 @@ fn single_spaced(text: Str) -> Text {
 }
 
 // The line is put above each report, so that a failure shows it.
-fn expect_report(line: Str, expected: Str) {
-  found = Report.of(shorthand.parse(line))
+fn expect_report(line: Str, expected: Str, pitch: Pitch) {
+  layout = shorthand.parse(line)
+  found = Report.of(layout, pitch)
   expect "{line}\n{single_spaced(found.text)}" == "{line}\n{expected}"
   expect found.has_no_answer == expected.starts_with("No gap")
+  expect Report.of(layout) == Report { ..found, text: without_mark_lines(found.text) }
+  expect_marks_to_type_back(found.text)
+}
+
+fn without_mark_lines(text: Str) -> Text {
+  added = ["Nearest mark: ", "There, ", "No mark "]
+  text.split('\n').filter(line => not added.any(start => line.starts_with(start))).join("\n")
+}
+
+// The layout at a mark is accepted, and its own report says the same of the screen.
+fn expect_marks_to_type_back(text: Str) {
+  lines = text.lines()
+  for at, line in lines {
+    shown = line.strip_prefix("Nearest mark: ") else continue
+    screen_line = lines[at + 1].replace("There, the", "The")
+    expect Report.of(shorthand.parse(shown)).text.ends_with("\n{screen_line}\n")
+  }
 }
 
 fn expect_lens_needed(line: Str) {
@@ -122,7 +155,7 @@ test "a line with no unknown gap gets the textbook's report" (plan: Plan, has_sc
   }
 
   if bench.lacks_lens() { return expect_lens_needed(plan.line(bench)) }
-  expect_report(plan.line(bench), bench.report())
+  expect_report(plan.line(bench), bench.report(), Integer.from_int(plan.pitch_micrometers()))
 }
 
 fn Plan.expect_solved(self, ends: Ends, unknown: Size) {
@@ -133,7 +166,9 @@ fn Plan.expect_solved(self, ends: Ends, unknown: Size) {
   var end = unknown + 1
   while end < closed.parts.size and not @is_held(end) { end += 1 }
 
-  expect_report(@line(closed, unknown), Puzzle { closed, first: unknown, end }.report())
+  pitch = @pitch_micrometers()
+  expected = Puzzle { closed, first: unknown, end }.report(millimeters(pitch))
+  expect_report(@line(closed, unknown), expected, Integer.from_int(pitch))
 }
 
 test "a line gets the textbook's report, whichever of its gaps is unknown" (plan: Plan) {

@@ -5,6 +5,7 @@ import unicode
 import ./focus
 import ./layout { Layout, Object }
 import ./length { Length }
+import ./marks { Pitch }
 import ./optics { Finite, Image, Kind, Station }
 import ./rail { Mount, Rail, Slide, slide_follows_layout }
 import ./ray { Crossing, Ray }
@@ -167,7 +168,13 @@ fn describe(rail: Rail, rays: [Ray], gap: Surd) -> Text {
   text
 }
 
-fn describe_answers(closed: Rail, slide: Slide, rays: [Ray], gaps: [Surd]) -> Text {
+fn describe_mark(marked: Rail) -> Text {
+  last = ray.follow(marked, none).last() else panic("a layout has a part")
+  state = screen_state(marked, last.at(no_gap()))
+  "Nearest mark: {marked.as_positions().text()}\nThere, the screen is {state}.\n"
+}
+
+fn describe_answers(closed: Rail, slide: Slide, rays: [Ray], gaps: [Surd], pitch: Pitch?) -> Text {
   proved require every gap in gaps { focus.is_possible(gap, closed.room(slide)) }
 
   // The light is described at an exact answer, and never at its rounding.
@@ -180,6 +187,12 @@ fn describe_answers(closed: Rail, slide: Slide, rays: [Ray], gaps: [Surd]) -> Te
     rounding = if gap.compare(shown) == 0 { "" } else { " (rounded)" }
     text.add("\n? = {length.text(shown)} mm{rounding}\n")
     text.add(describe(closed.moved(slide, shown), rays, gap))
+    if pitch is some(apart) {
+      text.add(match marks.nearest(closed, slide, gap, apart) {
+        some(marked) => describe_mark(marked)
+        none => "No mark keeps the parts in order.\n"
+      })
+    }
   }
 
   text
@@ -229,7 +242,8 @@ fn no_gap() -> Surd { Surd.of(Integer.from_int(0)) }
 
 pub data Report { text: Text, has_no_answer: Bool = false }
 
-pub fn Report.of(layout: Layout) -> Report {
+// With a `pitch`, each solved answer also says which of the rail's marks to use.
+pub fn Report.of(layout: Layout, pitch: Pitch? = none) -> Report {
   proved require layout.makes_sense()
 
   // A line is only refused if its parts are out of order, and its `?` is never passed over.
@@ -249,10 +263,10 @@ pub fn Report.of(layout: Layout) -> Report {
     focus.is_blur_in(blur, layout) and focus.is_room_in(room, layout)
   }
 
-  claim before describe_answers(_, _, _, gaps) { focus.solve returned :gaps(gaps) }
+  claim before describe_answers(_, _, _, gaps, _) { focus.solve returned :gaps(gaps) }
 
   // A gap of whole micrometers is only given if it brings the screen into focus.
-  claim before describe_answers(_, _, _, gaps) {
+  claim before describe_answers(_, _, _, gaps, _) {
     every x: Length {
       every gap in gaps {
         if gap.is_exactly(x) { focus.is_answer(x, layout) }
@@ -265,7 +279,7 @@ pub fn Report.of(layout: Layout) -> Report {
   }
 
   // A student is never told that there's no answer when there is one, and none is left out.
-  claim before describe_answers(_, _, _, gaps) {
+  claim before describe_answers(_, _, _, gaps, _) {
     every x: Length {
       if focus.is_answer(x, layout) {
         any gap in gaps { gap.is_exactly(x) }
@@ -296,7 +310,7 @@ pub fn Report.of(layout: Layout) -> Report {
         focus.whole_root_is_answer(gap, x, on_screen, room, layout)
       }
 
-      return Report { text: describe_answers(rail, slide, rays, gaps) }
+      return Report { text: describe_answers(rail, slide, rays, gaps, pitch) }
     }
     :every_gap => return Report { text: describe_every_gap(rail, slide, rays) }
     :no_fit => match room {

@@ -47,6 +47,28 @@ expect row("O@inf L+100 50 L-150", "L-") == "L-150@50 125 +75 +150 inverted, rea
 expect row("O1@inf L+0.001 0 L+0.002", "L+0.002")
   == "L+0.002@0 0.001 +0.001 +0.000667 0.000000667 inverted, real"
 
+// The last line of the report, which is about its last answer's mark.
+fn at_mark(line: Str, pitch: Str) -> Text {
+  text = Report.of(shorthand.parse(line), some(length.read(pitch))).text
+  last = text.lines().last() else panic("a report has a line")
+  last.trim_prefix("There, the screen is ")
+}
+
+test at_mark {
+  "O 150 L+100 ? S", "25"         => "in focus."
+  "O 130 L+100 ? S", "0.001"      => "in focus, to the nearest 0.001 mm."
+  "O 130 L+100 ? S", "1"          => "out of focus: the last image is 0.333 mm beyond it."
+  "O@3 ? S", "5"                  => "out of focus: the object is 2 mm before it."
+  "O ? L+10 2000 S", "1"          => "out of focus: the last image is at infinity."
+  "O ? L+100 S@inf", "25"         => "in focus."
+  "O ? L+100 S@inf", "150"        => "out of focus: the last image is at 450, not at infinity."
+
+  // The mark at 425 is nearer, but it's in front of the opening.
+  "O 160 L+100 266 A12 ? S", "25" => "out of focus: the last image is 23.333 mm before it."
+}
+
+expect at_mark("O 130 A9 ? L+100 A9@145 S@500", "25") == "No mark keeps the parts in order."
+
 // A size has three places, and more only if three significant digits need them.
 fn size(numerator: Int, denominator: Int) -> Text {
   size_text(Surd.fraction(Integer.from_int(numerator), Integer.from_int(denominator)))

@@ -225,14 +225,14 @@ fn Bench.screen_line(self) -> Text {
   "The screen is out of focus: {source} is {miss.abs().printed()} mm {side} it.\n"
 }
 
-fn Bench.layout_lines(self) -> Text {
-  var gaps = @start(), rail = @placed_object()
-  for at, placed in @parts {
-    gaps.add(" {@gap_and_part(at)}")
-    rail.add(" {placed.name()}")
-  }
+fn Bench.rail(self) -> Text {
+  "{@placed_object()} {@parts.map(placed => placed.name()).join(" ")}{@finish()}"
+}
 
-  "Gaps: {gaps}{@finish()}\nRail: {rail}{@finish()}\n"
+fn Bench.layout_lines(self) -> Text {
+  var gaps = @start()
+  for at in 0..@parts.size { gaps.add(" {@gap_and_part(at)}") }
+  "Gaps: {gaps}{@finish()}\nRail: {@rail()}\n"
 }
 
 fn Bench.light_lines(self) -> Text {
@@ -301,6 +301,23 @@ fn Puzzle.answer(self, gap: Number) -> Text {
   "? = {gap.printed()} mm{rounding}\n{layout}\n{@at(gap).light_lines()}"
 }
 
+// Tries several marks on each side of the part, from the lowest up.
+fn Puzzle.mark_lines(self, gap: Number, pitch: Number?) -> Text {
+  apart = pitch else return ""
+  start = @closed.parts[@first].position
+  around = start.plus(gap).over(apart).rounded(0)
+  var best: Number? = none
+  for offset in -2..=2 {
+    tried = around.plus(number(offset)).times(apart).minus(start)
+    is_farther = best is some(kept) and kept.minus(gap).abs().is_below(tried.minus(gap).abs())
+    if not is_farther and @fits(tried) { best = tried }
+  }
+
+  chosen = best else return "No mark keeps the parts in order.\n"
+  bench = @at(chosen)
+  "Nearest mark: {bench.rail()}\n{bench.screen_line().replace("The screen", "There, the screen")}"
+}
+
 fn Puzzle.is_image_fixed(self, lens: Size) -> Bool {
   closed = @closed.image_after(lens + 1)
   [1, 2, 7].all(gap => @at(number(gap)).image_after(lens + 1).is_same(closed))
@@ -330,13 +347,13 @@ fn Puzzle.no_answer(self, would_focus: Bool) -> Text {
   text
 }
 
-pub fn Puzzle.report(self) -> Text {
+pub fn Puzzle.report(self, pitch: Number?) -> Text {
   gaps = @gaps_in_focus() else {
     range = if @room() is some(most) { "from 0 to {most.printed()} mm" } else { "of 0 or more" }
     return "Every gap {range} brings the screen into focus.\n\nFor example, {@answer(number(0))}"
   }
 
-  match gaps.filter(gap => @fits(gap)).map(gap => @answer(gap)) {
+  match gaps.filter(gap => @fits(gap)).map(gap => @answer(gap) + @mark_lines(gap, pitch)) {
     [only] => "One gap brings the screen into focus.\n\n{only}"
     [short, long] => "Two gaps bring the screen into focus.\n\n{short}\n{long}"
     else => @no_answer(not gaps.is_empty())
