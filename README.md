@@ -60,7 +60,30 @@ With an end at infinity, a line can be a telescope, a beam expander, a collimato
 
 `Combined f` is the effective focal length of all the lenses so far. `Beam in` is the widest parallel beam that gets through, and `Beam out` is how wide the light is when it leaves parallel. A near object's angular magnification compares it with itself seen from 250 mm.
 
-It exits with 0 after a report, 1 if no gap brings the screen into focus, 2 for a mistake in the line, and 3 if the report couldn't be written.
+## Rail marks
+
+For a rail with a mark every N millimeters from 0, `--marks N` says which mark to use for each solved answer, and what that costs in focus:
+
+    $ out/bench --marks 10 'O 150 L+50 ? S'
+    One gap brings the screen into focus.
+
+    ? = 75 mm
+    Gaps: O 150 L+50 75 S
+    Rail: O@0 L+50@150 S@225
+
+    Lens      Image at  From lens  Magnification  Kind
+    L+50@150       225        +75           -0.5  inverted, real
+
+    No opening limits the light.
+    The screen is in focus.
+    Nearest mark: O@0 L+50@150 S@230
+    There, the screen is out of focus: the last image is 5 mm before it.
+
+The part just after the `?` moves to the mark that's nearest its exact position, or the higher one in a tie. Parts that slide with it keep their gaps, and all others stay where they are. A mark that would push one part past another is passed over. If they all would, the answer gets one line in place of the two: `No mark keeps the parts in order.`
+
+## Exit codes
+
+It exits with 0 after a report, 1 if no gap brings the screen into focus, 2 for a mistake in the line or in `--marks`, and 3 if the report couldn't be written.
 
 ## How sure it is
 

@@ -235,3 +235,244 @@ test "the help shows a telescope that works" with scenarios {
     expect run_command(telescope).stdout.contains("Angular magnification: -4 (inverted).")
   })
 }
+
+test "each of two answers gets its nearest mark" with scenarios {
+  stdout = """
+    Two gaps bring the screen into focus.
+
+    ? = 138.197 mm (rounded)
+    Gaps: O20 138.197 L+100 361.803 S
+    Rail: O20@0 L+100@138.197 S@500
+
+    Lens           Image at  From lens  Magnification  Height  Kind
+    L+100@138.197       500   +361.803         -2.618  52.361  inverted, real
+
+    No opening limits the light.
+    The screen is in focus.
+    Nearest mark: O20@0 L+100@138 S@500
+    There, the screen is out of focus: the last image is 1.158 mm beyond it.
+
+    ? = 361.803 mm (rounded)
+    Gaps: O20 361.803 L+100 138.197 S
+    Rail: O20@0 L+100@361.803 S@500
+
+    Lens           Image at  From lens  Magnification  Height  Kind
+    L+100@361.803       500   +138.197         -0.382   7.639  inverted, real
+
+    No opening limits the light.
+    The screen is in focus.
+    Nearest mark: O20@0 L+100@362 S@500
+    There, the screen is out of focus: the last image is 0.168 mm beyond it.
+
+    """
+  with_tool(() => {
+    expect run_command("--marks 1 'O20 ? L+100 S@500'") == CommandResult { stdout }
+  })
+}
+
+test "an answer that's on a mark gets both lines too" with scenarios {
+  stdout = """
+    One gap brings the screen into focus.
+
+    ? = 220 mm
+    Gaps: O 150 L+100 80 A12 220 S
+    Rail: O@0 L+100@150 A12@230 S@450
+
+    Lens       Image at  From lens  Magnification  Kind
+    L+100@150       450       +300             -2  inverted, real
+
+    A12@230 limits the light.
+    The screen is in focus.
+    Nearest mark: O@0 L+100@150 A12@230 S@450
+    There, the screen is in focus.
+
+    """
+  with_tool(() => {
+    expect run_command("--marks 5 'O 150 L+100 80 A12 ? S'") == CommandResult { stdout }
+  })
+}
+
+test "a tie goes to the higher mark" with scenarios {
+  stdout = """
+    One gap brings the screen into focus.
+
+    ? = 75 mm
+    Gaps: O 150 L+50 75 S
+    Rail: O@0 L+50@150 S@225
+
+    Lens      Image at  From lens  Magnification  Kind
+    L+50@150       225        +75           -0.5  inverted, real
+
+    No opening limits the light.
+    The screen is in focus.
+    Nearest mark: O@0 L+50@150 S@230
+    There, the screen is out of focus: the last image is 5 mm before it.
+
+    """
+  with_tool(() => {
+    expect run_command("--marks 10 'O 150 L+50 ? S'") == CommandResult { stdout }
+  })
+}
+
+test "marks count from the rail's 0, and sliding parts keep their gaps" with scenarios {
+  stdout = """
+    Two gaps bring the screen into focus.
+
+    ? = 126.873 mm (rounded)
+    Gaps: O@3 126.873 L+100 12 A8 460.127 S
+    Rail: O@3 L+100@129.873 A8@141.873 S@602
+
+    Lens           Image at  From lens  Magnification  Kind
+    L+100@129.873       602   +472.127         -3.721  inverted, real
+
+    A8@141.873 limits the light.
+    The screen is in focus.
+    Nearest mark: O@3 L+100@130 A8@142 S@602
+    There, the screen is out of focus: the last image is 1.63 mm before it.
+
+    ? = 472.127 mm (rounded)
+    Gaps: O@3 472.127 L+100 12 A8 114.873 S
+    Rail: O@3 L+100@475.127 A8@487.127 S@602
+
+    Lens           Image at  From lens  Magnification  Kind
+    L+100@475.127       602   +126.873         -0.269  inverted, real
+
+    A8@487.127 limits the light.
+    The screen is in focus.
+    Nearest mark: O@3 L+100@475 A8@487 S@602
+    There, the screen is out of focus: the last image is 0.118 mm before it.
+
+    """
+  with_tool(() => {
+    expect run_command("--marks 5 'O@3 ? L+100 12 A8 S@602'") == CommandResult { stdout }
+  })
+}
+
+test "a mark can put a screen at infinity out of focus" with scenarios {
+  stdout = """
+    One gap brings the screen into focus.
+
+    ? = 240 mm
+    Gaps: O@inf A25 0 L+200 240 L+40 S@inf
+    Rail: O@inf A25@0 L+200@0 L+40@240 S@inf
+
+    Lens      Image at  From lens  Combined f  Kind
+    L+200@0        200       +200        +200  inverted, real
+    L+40@240  infinity
+
+    A25@0 limits the light.
+    Beam in: 25 mm wide.
+    Beam out: 5 mm wide.
+    Angular magnification: -5 (inverted).
+    The screen is in focus.
+    Nearest mark: O@inf A25@0 L+200@0 L+40@250 S@inf
+    There, the screen is out of focus: the last image is at 450, not at infinity.
+
+    """
+  with_tool(() => {
+    expect run_command("--marks 25 'O@inf A25 0 L+200 ? L+40 S@inf'") == CommandResult { stdout }
+  })
+}
+
+test "the nearest mark is judged from the exact position" with scenarios {
+  stdout = """
+    Two gaps bring the screen into focus.
+
+    ? = 54.5 mm (rounded)
+    Gaps: O 54.5 L+50 605.5 S
+    Rail: O@0 L+50@54.5 S@660
+
+    Lens       Image at  From lens  Magnification  Kind
+    L+50@54.5       660     +605.5         -11.11  inverted, real
+
+    No opening limits the light.
+    The screen is in focus.
+    Nearest mark: O@0 L+50@55 S@660
+    There, the screen is out of focus: the last image is 55 mm before it.
+
+    ? = 605.5 mm (rounded)
+    Gaps: O 605.5 L+50 54.5 S
+    Rail: O@0 L+50@605.5 S@660
+
+    Lens        Image at  From lens  Magnification  Kind
+    L+50@605.5       660      +54.5          -0.09  inverted, real
+
+    No opening limits the light.
+    The screen is in focus.
+    Nearest mark: O@0 L+50@605 S@660
+    There, the screen is out of focus: the last image is 0.495 mm before it.
+
+    """
+  with_tool(() => {
+    expect run_command("--marks 1 'O ? L+50 S@660'") == CommandResult { stdout }
+  })
+}
+
+test "a mark can send the last image to infinity" with scenarios {
+  stdout = """
+    One gap brings the screen into focus.
+
+    ? = 10.05 mm (rounded)
+    Gaps: O 10.05 L+10 2000 S
+    Rail: O@0 L+10@10.05 S@2010.05
+
+    Lens        Image at  From lens  Magnification  Kind
+    L+10@10.05   2010.05      +2000           -199  inverted, real
+
+    No opening limits the light.
+    The screen is in focus.
+    Nearest mark: O@0 L+10@10 S@2010
+    There, the screen is out of focus: the last image is at infinity.
+
+    """
+  with_tool(() => {
+    expect run_command("--marks 0.5 'O ? L+10 2000 S'") == CommandResult { stdout }
+  })
+}
+
+test "--marks is refused unless it's a length of more than 0" with scenarios {
+  reason = "--marks must be more than 0 millimeters, with at most three decimal places (see --help)"
+  with_tool(() => {
+    for pitch in ["0", "-0", "0.000", "-5", "1.0001", "5mm", "1e3", "inf", ".", ""] {
+      expect run_command("--marks '{pitch}' 'O 150 L+100 ? S'") == refusal(reason)
+    }
+
+    expect run_command("--marks 0 'O 150 S'") == refusal(reason)
+    expect run_command("--marks 'O 150 L+100 ? S'")
+      == refusal("--marks needs a length and a layout. Try --marks 5 'O ? L+100 S@500'")
+  })
+}
+
+test "--marks is written as any length is, before the layout or after it" with scenarios {
+  with_tool(() => {
+    expected = run_command("--marks 0.5 'O 130 L+100 ? S'")
+    expect expected.stdout.contains("Nearest mark: O@0 L+100@130 S@563.5\n")
+    for pitch in [".5", "+0.5", "00.50000"] {
+      expect run_command("'O 130 L+100 ? S' --marks {pitch}") == expected
+    }
+  })
+}
+
+test "--marks changes nothing where no gap is solved" with scenarios {
+  with_tool(() => {
+    for line in ["O 151 L+100 299 S", "O 50 L+100 ? S", "O 100 L+100 ? L+50 50 S", "O -5 S"] {
+      expect run_command("--marks 7 '{line}'") == run_command("'{line}'")
+    }
+  })
+}
+
+test "an answer that no mark suits is still an answer" with scenarios {
+  line = "'O 130 A9 ? L+100 A9@145 S@500'"
+  with_tool(() => {
+    stdout = "{run_command(line).stdout}No mark keeps the parts in order.\n"
+    expect run_command("--marks 25 {line}") == CommandResult { stdout }
+  })
+}
+
+test "the help shows a use of --marks that works" with scenarios {
+  example = "--marks 5 'O ? L+100 S@500'"
+  with_tool(() => {
+    expect run_command("--help").stdout.contains(example)
+    expect run_command(example).stdout.contains("Nearest mark: O@0 L+100@140 S@500\n")
+  })
+}

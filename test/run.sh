@@ -46,3 +46,12 @@ expect_line '? = 169.098 mm (rounded)'
 expect_line 'Beam in: 25 mm wide.'
 expect_line 'Beam out: 9.549 mm wide.'
 expect_line 'Angular magnification: 2.618 (upright).'
+
+# Marks are as exact, with huge lengths and after many lenses.
+expect_exit 0 "$PROGRAM" --marks "2$zeros" "O 3$zeros L+2$zeros ? S"
+expect_line "Nearest mark: O@0 L+2$zeros@3$zeros S@10$zeros"
+expect_line "There, the screen is out of focus: the last image is 1$zeros mm before it."
+
+expect_exit 0 "$PROGRAM" --marks 1 "O $(repeat 300 '200 L+100 200 A5 ') ? L+100 S@120500"
+expect_line 'There, the screen is out of focus: the last image is 1.158 mm beyond it.'
+expect_line 'There, the screen is out of focus: the last image is 0.168 mm beyond it.'
