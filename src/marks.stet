@@ -1,7 +1,8 @@
 // Moves a solved gap's part onto one of the rail's marks.
 
+import ./focus
 import ./layout { Extent }
-import ./length { Length }
+import ./length { Distance, Length }
 import ./rail { Rail, Slide }
 import ./surd { Surd }
 
@@ -11,18 +12,96 @@ pub type Pitch = Extent
 // Returns the rail with the slide's first part on the mark that's nearest to where `gap` puts it,
 // or the higher in a tie. Only marks that keep the parts in order count, so there may be none.
 pub fn nearest(closed: Rail, slide: Slide, gap: Surd, pitch: Pitch) -> Rail? {
-  start = closed.mounts[slide.first].position
-  passed = start.add(gap.floor()).div_rem_floor(pitch) else panic("a pitch is positive")
+  proved require slide.first < closed.mounts.size, focus.is_possible(gap, closed.room(slide))
 
-  // These gaps reach the marks on either side. Any other mark is farther, and no likelier to fit.
-  lower = passed.quotient.mul(pitch).sub(start)
-  higher = lower.add(pitch)
-  is_lower_nearer = gap.compare_halves(lower.add(higher)) < 0
-  (nearer, farther) = if is_lower_nearer { (lower, higher) } else { (higher, lower) }
-  moved_if_room(closed, slide, nearer) else moved_if_room(closed, slide, farther)
+  // The rest of the slide moves with that part, and nothing else does.
+  spec closed_at = closed.mounts[slide.first].position.value()
+  claim if result is some(marked) {
+    chosen = marked.mounts[slide.first].position.value() - closed_at
+    is_best(chosen, gap, closed_at, closed.room(slide), pitch)
+      and marked.object == closed.object
+      and marked.with_gap(none, 0) == closed.with_gap(slide, chosen)
+  }
+
+  claim if result is none { no_mark_fits(closed_at, closed.room(slide), pitch) }
+
+  start = closed.mounts[slide.first].position
+  closed.moved(slide, try best_gap(gap, start, closed.room(slide), pitch))
 }
 
-fn moved_if_room(closed: Rail, slide: Slide, gap: Length) -> Rail? {
-  if gap.negative or (closed.room(slide) is some(most) and gap.compare(most) > 0) { return none }
-  closed.moved(slide, gap)
+spec fn is_mark(position: Int, pitch: Pitch) -> Bool {
+  opaque
+
+  position % pitch.value() == 0
+}
+
+spec fn fits(gap: Int, room: Distance?) -> Bool {
+  gap >= 0 and if room is some(most) { gap <= most.value() } else { true }
+}
+
+// Whether `exact` is on `chosen`'s side of the point halfway to `other`. That point itself counts
+// for the higher of the two.
+spec fn favors(exact: Surd, chosen: Int, other: Int) -> Bool {
+  other == chosen or (other < chosen) == (exact.excess_over_halves(chosen + other) >= 0)
+}
+
+// Whether the gap `chosen` fits and reaches a mark from `start`, and no other such gap is better.
+spec fn is_best(chosen: Int, exact: Surd, start: Int, room: Distance?, pitch: Pitch) -> Bool {
+  is_mark(start + chosen, pitch) and fits(chosen, room) and every position: Length {
+    other = position.value() - start
+    if is_mark(position.value(), pitch) and fits(other, room) { favors(exact, chosen, other) }
+  }
+}
+
+spec fn no_mark_fits(start: Int, room: Distance?, pitch: Pitch) -> Bool {
+  every position: Length {
+    not (is_mark(position.value(), pitch) and fits(position.value() - start, room))
+  }
+}
+
+fn best_gap(exact: Surd, start: Distance, room: Distance?, pitch: Pitch) -> Distance? {
+  proved require focus.is_possible(exact, room)
+  claim if result is some(chosen) { is_best(chosen.value(), exact, start.value(), room, pitch) }
+  claim if result is none { no_mark_fits(start.value(), room, pitch) }
+
+  below = exact.floor()
+  prove fits(below.value(), room) by {
+    surd.excess_falls(exact, below.value() + 1, 0)
+    if room is some(most) { surd.excess_falls(exact, most.value(), below.value()) }
+  }
+
+  // These gaps reach the marks on either side. Any other mark is farther, and no likelier to fit.
+  lower = last_mark_up_to(start.add(below), pitch).sub(start)
+  higher = lower.add(pitch)
+  proof surd.floor_bounds_halves(exact, below.value(), lower.value() + higher.value())
+  is_lower_nearer = exact.compare_halves(lower.add(higher)) < 0
+  (nearer, farther) = if is_lower_nearer { (lower, higher) } else { (higher, lower) }
+  best = try (if_room_for(nearer, room) else if_room_for(farther, room))
+  prove every position: Length {
+    other = position.value() - start.value()
+    if is_mark(position.value(), pitch) and fits(other, room) { favors(exact, best.value(), other) }
+  } by {
+    surd.floor_bounds_halves(exact, below.value(), best.value() + position.value() - start.value())
+  }
+
+  best
+}
+
+fn last_mark_up_to(position: Length, pitch: Pitch) -> Length {
+  spec step = pitch.value()
+  claim result.value() <= position.value() < result.value() + step
+  claim is_mark(result.value(), pitch) and is_mark(result.value() + step, pitch)
+  claim every other: Length {
+    if result.value() < other.value() < result.value() + step { not is_mark(other.value(), pitch) }
+  }
+
+  passed = position.div_rem_floor(pitch) else panic("a pitch is positive")
+  passed.quotient.mul(pitch)
+}
+
+fn if_room_for(gap: Length, room: Distance?) -> Distance? {
+  claim (result is not none) == fits(gap.value(), room)
+
+  if gap.sign() < 0 or (room is some(most) and gap.compare(most) > 0) { return none }
+  some(gap)
 }

@@ -202,3 +202,61 @@ pub proof fn crossing_is_beam(ray: Ray, gap: Surd, n: Length, crossing: Crossing
 // Returns how far ahead the ray meets the axis, which is negative if it only seems to come from
 // there. Returns none if it's parallel to the axis.
 pub fn Crossing.distance_to_axis(self) -> Surd? { @height.neg().div(@slope) }
+
+// Whether it's at the bench's last part, and shows the textbook's last image.
+pub spec fn Crossing.ends(self, bench: Bench) -> Bool {
+  bench.parts.last() is some(last) and any beam: Beam {
+    @is_beam(beam)
+      and beam.position == last.position
+      and beam.shows(thin_lens.image(bench, bench.parts.size))
+  }
+}
+
+// Returns the ray as it leaves the last mount, with every part where the rail has it.
+pub fn last_crossing(rail: Rail) -> Crossing {
+  claim result.ends(rail.with_gap(none, 0))
+
+  traced = follow(rail, none).last() else panic("a layout has a part")
+  no_gap = Integer.from_int(0)
+  crossing = traced.at(Surd.of(no_gap))
+  proof crossing_is_beam(traced, Surd.of(no_gap), no_gap, crossing)
+  crossing
+}
+
+// Whether `distance` is none just if the image is at infinity, and otherwise leads to it from
+// `crossing`, which is at `start`.
+spec fn leads_to(distance: Surd?, crossing: Crossing, start: Int, image: thin_lens.Image) -> Bool {
+  :at(position, _) = image else return distance is none
+  distance is some(ahead)
+    and ahead.value().is_fraction(position.top - start * position.bottom, position.bottom)
+    and crossing.position.value().plus(ahead.value()).is_fraction(position.top, position.bottom)
+}
+
+// The last ray meets the axis at the textbook's last image.
+pub proof fn last_image_is_textbooks(last: Crossing, distance: Surd?, bench: Bench) {
+  spec image = thin_lens.image(bench, bench.parts.size)
+
+  require last.ends(bench), last.distance_to_axis() == distance
+
+  claim leads_to(distance, last, bench.parts[bench.parts.size - 1].position, image)
+
+  prove every beam: Beam {
+    if last.is_beam(beam) and beam.shows(image) { leads_to(distance, last, beam.position, image) }
+  } by {
+    axis_is_met_at_image(last, distance, beam, image)
+  }
+}
+
+proof fn axis_is_met_at_image(last: Crossing, distance: Surd?, beam: Beam, image: thin_lens.Image) {
+  require last.is_beam(beam), beam.shows(image), last.distance_to_axis() == distance
+  claim leads_to(distance, last, beam.position, image)
+
+  (slope, drop) = (last.slope.value(), last.height.value().neg())
+  exact.same_fraction(slope, slope, beam.slope, beam.scale)
+  if distance is some(ahead) and image is :at(position, _) {
+    top = position.top - beam.position * position.bottom
+    exact.fractions_divide(ahead.value(), slope, drop, beam.slope, beam.scale, -beam.height)
+    exact.equal_fractions(ahead.value(), -beam.height, beam.slope, top, position.bottom)
+    exact.fractions_add(last.position.value(), ahead.value(), beam.position, top, position.bottom)
+  }
+}

@@ -169,16 +169,27 @@ fn describe(rail: Rail, rays: [Ray], gap: Surd) -> Text {
 }
 
 fn describe_mark(marked: Rail) -> Text {
-  last = ray.follow(marked, none).last() else panic("a layout has a part")
-  state = screen_state(marked, last.at(no_gap()))
+  // What's said of the screen comes from the textbook's last image for the layout that's shown.
+  claim before screen_state(described, last) {
+    described == marked and last.ends(marked.with_gap(none, 0))
+  }
+
+  claim before Rail.as_positions(shown) { shown == marked }
+
+  state = screen_state(marked, ray.last_crossing(marked))
   "Nearest mark: {marked.as_positions().text()}\nThere, the screen is {state}.\n"
 }
 
 fn describe_answers(closed: Rail, slide: Slide, rays: [Ray], gaps: [Surd], pitch: Pitch?) -> Text {
   proved require every gap in gaps { focus.is_possible(gap, closed.room(slide)) }
+  proved require slide.first < closed.mounts.size
 
   // The light is described at an exact answer, and never at its rounding.
   claim before stations_of(_, _, used) { gaps.has(used) }
+
+  // A mark is chosen for an exact answer too.
+  claim before marks.nearest(_, _, used, apart) { gaps.has(used) and pitch == some(apart) }
+  claim before describe_mark(marked) { last marks.nearest returned some(marked) }
 
   count = if gaps.size == 1 { "One gap brings" } else { "Two gaps bring" }
   var text = "{count} the screen into focus.\n"
@@ -271,6 +282,13 @@ pub fn Report.of(layout: Layout, pitch: Pitch? = none) -> Report {
       every gap in gaps {
         if gap.is_exactly(x) { focus.is_answer(x, layout) }
       }
+    }
+  }
+
+  // A mark is sought among the layouts that the line gives with a length in place of its `?`.
+  claim before marks.nearest(closed, slide, _, _) {
+    focus.is_room_in(closed.room(slide), layout) and every gap: Length {
+      closed.with_gap(slide, gap.value()) == layout.with_gap(gap.value())
     }
   }
 

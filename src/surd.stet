@@ -235,13 +235,17 @@ pub fn Surd.floor(self) -> Integer {
 }
 
 // This has the same sign as the number minus `halves` / 2.
-spec fn Surd.excess_over_halves(self, halves: Int) -> Int {
+pub spec fn Surd.excess_over_halves(self, halves: Int) -> Int {
+  opaque
+
   signed_square(2 * @whole.value() - halves * @denominator.value())
     + signed_square(2 * @multiple.value()) * @radicand.value()
 }
 
 // Returns -1, 0 or 1, as this number is less than, equal to or greater than `halves` / 2.
 pub fn Surd.compare_halves(self, halves: Integer) -> Int {
+  claim result == @excess_over_halves(halves.value()).sign()
+
   doubled = Surd { ..self, whole: @whole.mul_int(2), multiple: @multiple.mul_int(2) }
   doubled.compare(halves)
 }
@@ -251,6 +255,23 @@ pub spec fn Surd.rounds_to(self, n: Int) -> Bool {
   opaque
 
   @excess_over_halves(2 * n - 1) >= 0 and @excess_over_halves(2 * n + 1) <= 0
+}
+
+proof fn excess_over_halves_falls(number: Surd, low: Int, high: Int) {
+  claim if low <= high {
+    number.excess_over_halves(low) >= number.excess_over_halves(high)
+  }
+}
+
+// Only the half that's just above a number's floor can be on either side of the number.
+pub proof fn floor_bounds_halves(number: Surd, floor: Int, halves: Int) {
+  require number.excess(floor) >= 0, number.excess(floor + 1) < 0
+  claim halves == 2 * floor + 1 or (number.excess_over_halves(halves) >= 0) == (halves <= 2 * floor)
+
+  halves_agree(number, floor)
+  halves_agree(number, floor + 1)
+  excess_over_halves_falls(number, halves, 2 * floor)
+  excess_over_halves_falls(number, 2 * (floor + 1), halves)
 }
 
 proof fn halves_agree(number: Surd, n: Int) {
