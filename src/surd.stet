@@ -268,6 +268,7 @@ pub proof fn floor_bounds_halves(number: Surd, floor: Int, halves: Int) {
   require number.excess(floor) >= 0, number.excess(floor + 1) < 0
   claim halves == 2 * floor + 1 or (number.excess_over_halves(halves) >= 0) == (halves <= 2 * floor)
 
+  // Count the floor and the next whole number in halves, and work outward from each.
   halves_agree(number, floor)
   halves_agree(number, floor + 1)
   excess_over_halves_falls(number, halves, 2 * floor)
