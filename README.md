@@ -99,6 +99,8 @@ The arithmetic is exact, square roots included, and numbers are only rounded to 
 - An image's position and magnification, and whether it's at infinity, are just what the thin-lens equation gives, if the line has no `?` or the answer is a whole 0.001 mm. So are the angular magnification and, for a distant object, the image's height for each unit of angle, from which `Combined f` is printed. For a rounded answer, those comparisons are only tested.
 - The limiting openings are just those that the ray fills the most, ties included. There's always one, unless the ray meets the axis at every opening.
 - A beam as wide as `Beam in`, before rounding, gets through every opening, and no wider one does. If it leaves parallel, its width in over its width out is the angular magnification's size.
+- With `--marks`, the part is put on a mark that keeps the parts in order, and no other such mark is nearer its exact position, or as near and higher. The parts that slide with it keep their gaps, and no others move. The search only comes up empty if no mark fits.
+- The screen at a mark is judged by the thin-lens equation's last image for the layout that's shown there, even if the answer was rounded.
 - Adding, subtracting, multiplying, dividing and comparing are exact, square roots included.
 - Converting gaps to rail positions and back gives the same layout.
 - A line that's accepted keeps all of its words, in order, and gains nothing but a gap of 0 after `O@inf`. It has no second `?`, no `?` without a screen, no part after the screen, and no `inf` without a lens.
@@ -111,6 +113,7 @@ The proofs stop at the numbers. They don't cover reading a length or a part from
 - `Combined f`, a near object's `Beam out`, and which reports get the beam and angular magnification lines.
 - Which answers are marked "(rounded)", and which way a half is rounded.
 - The rest of the report when no gap, or every gap, is in focus, including which images it can still give.
+- The lines that `--marks` adds, and which reports get them. Each bench is also run without marks, and has to get the same report apart from those lines. Each `Nearest mark` layout is typed back in, and has to get the same verdict on its screen.
 
 Those benches have a `?` in each place or none, answers with square roots, held parts, object heights, objects away from 0, either end or both at infinity, fractions of a millimeter and huge lengths. Other tests cover reading and printing a line, that `Gaps` and `Rail` lines type back in as the same layout, that a good line is accepted, and the reason that a mistyped one is given.
 
