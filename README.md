@@ -90,22 +90,32 @@ It exits with 0 after a report, 1 if no gap brings the screen into focus, 2 for 
 The arithmetic is exact, square roots included, and numbers are only rounded to be printed.
 
 **Proved,** with either end at infinity, both or neither:
-- A solved gap is never negative, before or after rounding, and never moves one part past another. It's rounded to the nearest 0.001 mm.
-- The equation that's solved is the line's own: it's the one that the thin-lens equation gives, lens by lens, with the gap written in place of the `?`. The room for the gap is just what keeps the line's parts in order.
-- The answers are exactly those roots of that equation that fit, so neither of two is dropped, and none is given twice. That's by the usual count of a quadratic's roots. Without relying on the count, no gap of a whole 0.001 mm that fits and is in focus is ever left out, or met with "No gap".
-- An answer that's a whole 0.001 mm fits and is in focus, by the thin-lens equation. "Every gap" is only the verdict if every such gap is in focus.
-- A line that's been read is refused only if its parts are out of order, and its `?` always gets one of those verdicts.
-- The traced ray follows the whole line, and each image is worked out from it at the exact gap.
-- An image's position and magnification, and whether it's at infinity, are just what the thin-lens equation gives, if the line has no `?` or the answer is a whole 0.001 mm. So are the angular magnification and, for a distant object, the image's height for each unit of angle, from which `Combined f` is printed. For a rounded answer, those comparisons are only tested.
-- The limiting openings are just those that the ray fills the most, ties included. There's always one, unless the ray meets the axis at every opening.
-- A beam as wide as `Beam in`, before rounding, gets through every opening, and no wider one does. If it leaves parallel, its width in over its width out is the angular magnification's size.
-- With `--marks`, the part is put on a mark that keeps the parts in order, and no other such mark is nearer its exact position, or as near and higher. The parts that slide with it keep their gaps, and no others move. The search only comes up empty if no mark fits.
-- The screen at a mark is judged by the thin-lens equation's last image for the layout that's shown there, even if the answer was rounded.
-- Adding, subtracting, multiplying, dividing and comparing are exact, square roots included.
-- Converting gaps to rail positions and back gives the same layout.
-- A line that's accepted keeps all of its words, in order, and gains nothing but a gap of 0 after `O@inf`. It has no second `?`, no `?` without a screen, no part after the screen, and no `inf` without a lens.
 
-The proofs stop at the numbers. They don't cover reading a length or a part from its word, or which of them go where in the report, and how they're printed there.
+Reading a line
+- A line that's accepted keeps all of its words, in order, and gains nothing but a gap of 0 after `O@inf`. It has no second `?`, no `?` without a screen, no part after the screen, and no `inf` without a lens.
+- Once a line has been read, it's refused only if its parts are out of order.
+- Converting gaps to rail positions and back gives the same layout.
+
+Solving for `?`
+- A `?` always gets a verdict: one gap, two gaps, every gap or no gap.
+- A solved gap fits: it's never negative, and never moves one part past another. That still holds once it's rounded, which is to the nearest 0.001 mm.
+- The answers are just the gaps that fit and solve the thin-lens equation for the whole line. Neither of two is dropped, and none is given twice. For a rounded answer, "neither is dropped" takes the usual count of a quadratic's roots on trust.
+- "Every gap" is only said if every gap is in focus, and "No gap" only if none that fits is. Those two are proved for gaps in steps of 0.001 mm.
+
+Images and openings
+- Images are worked out at the exact gap, never the rounded one.
+- Each image's position and magnification, whether it's at infinity, and the angular magnification are what the thin-lens equation gives. For a distant object, so is the number behind `Combined f`. For an answer that had to be rounded, this is only tested.
+- The limiting openings are just those that pass the narrowest cone or beam from the object's foot, ties included. There's always one, unless every opening is at the object or at an image.
+- A beam along the axis that's as wide as `Beam in`, before rounding, gets through every opening, and no wider one does. If it leaves parallel, its width in over its width out is the angular magnification's size.
+
+Marks
+- The part after the `?` goes to the nearest mark that keeps the parts in order, or the higher one in a tie. No mark is given only if none fits. The parts that slide with it keep their gaps, and no others move.
+- The last image at a mark is where the thin-lens equation puts it for the layout that's shown there, even if the answer was rounded.
+
+Arithmetic
+- Adding, subtracting, multiplying, dividing and comparing are exact, square roots included.
+
+The proofs stop at the numbers. Reading a length or a part from its word is only tested. So is putting the right number in the right place in the report, and printing it. So is every line about the screen, at a mark or not: whether it says "in focus", and if not, how far out and on which side.
 
 **Tested,** by examples, and by comparing whole reports, digit for digit, with a separate textbook model on generated benches:
 - Every printed number, and how many places it has.
