@@ -476,3 +476,25 @@ test "the help shows a use of --marks that works" with scenarios {
     expect run_command(example).stdout.contains("Nearest mark: O@0 L+100@140 S@500\n")
   })
 }
+
+test "a rounded answer is only in focus at the exact gap" with scenarios {
+  stdout = """
+    One gap brings the screen into focus.
+
+    ? = 10.05 mm (rounded)
+    Gaps: O 10.05 L+10 2000 S
+    Rail: O@0 L+10@10.05 S@2010.05
+
+    Lens        Image at  From lens  Magnification  Kind
+    L+10@10.05   2010.05      +2000           -199  inverted, real
+
+    No opening limits the light.
+    The screen is in focus at the exact gap.
+    Nearest mark: O@0 L+10@10.05 S@2010.05
+    There, the screen is out of focus: the last image is 10 mm beyond it.
+
+    """
+  with_tool(() => {
+    expect run_command("--marks 0.001 'O ? L+10 2000 S'") == CommandResult { stdout }
+  })
+}
