@@ -123,6 +123,7 @@ fn single_spaced(text: Str) -> Text {
 fn expect_report(line: Str, expected: Str, pitch: Pitch) {
   layout = shorthand.parse(line)
   found = Report.of(layout, pitch)
+  expect_focus_to_type_back(found.text)
   expect "{line}\n{single_spaced(found.text)}" == "{line}\n{expected}"
   expect found.has_no_answer == expected.starts_with("No gap")
   expect Report.of(layout) == Report { ..found, text: without_mark_lines(found.text) }
@@ -132,6 +133,19 @@ fn expect_report(line: Str, expected: Str, pitch: Pitch) {
 fn without_mark_lines(text: Str) -> Text {
   added = ["Nearest mark: ", "There, ", "No mark "]
   text.split('\n').filter(line => not added.any(start => line.starts_with(start))).join("\n")
+}
+
+// If a report says just that the screen is in focus, so does the report for the Rail line above.
+fn expect_focus_to_type_back(text: Str) {
+  in_focus = "The screen is in focus."
+  var shown = ""
+  for line in text.lines() {
+    if line.strip_prefix("Rail: ") is some(rail) { shown = rail }
+    if line == in_focus {
+      typed_back = Report.of(shorthand.parse(shown)).text
+      expect "{shown}: {typed_back.lines().last() else ""}" == "{shown}: {in_focus}"
+    }
+  }
 }
 
 // The layout at a mark is accepted, and its own report says the same of the screen.
