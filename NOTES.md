@@ -18,7 +18,8 @@
 9. Infinity is exact: images and solved gaps are what the thin-lens equation gives for parallel light.
 10. `Gaps` and `Rail` lines with `inf` type back in as the same layout.
 11. What I'm told about the screen at a mark is true of the layout that's shown there.
-12. Apart from the added lines, a report is the same with `--marks` as without it, and as it was before there was such an option.
+12. Apart from the added lines, a report is the same with `--marks` as without it.
+13. If I'm told just `The screen is in focus.`, the `Rail` line above it types back in as exactly in focus.
 
 ## Other rules that a user would notice
 
@@ -28,7 +29,7 @@
 - A length with a nonzero fourth decimal place is refused, and not rounded. Nothing limits how large one is.
 - Rail positions count from the object unless it has its own, as in `O@50`. After `O@inf`, the first gap counts from the rail's 0, and the `Gaps` line leaves it out if it's 0. A part's position can't be negative, though an image's can.
 - Results are rounded to 0.001, with halves going away from 0. A magnification, a height, a combined focal length or a beam's width gets more places if it needs them for three significant digits.
-- A solved gap is shown to 0.001 mm, and is marked "(rounded)" if it had to be, so two close answers can print the same. The images are for the exact gap, so typing the rounded line back in may leave the screen out of focus: by 10 mm for `O ? L+10 2000 S`.
+- A solved gap is shown to 0.001 mm, and is marked "(rounded)" if it had to be, so two close answers can print the same.
 - An image's size is given as a magnification, from the object, through every lens so far. It has a height too only if the object has a size, as in `O20`. A height is always positive, and the row says which way up the image is.
 - For a distant object, every table has `Combined f` in place of `Magnification`: the effective focal length of all the lenses so far, always signed. The image is inverted if that's positive. Its height is that length's size, times the object's angle in milliradians, over 1000.
 - An image at infinity has no size, and the lenses after it are traced as usual.

@@ -60,6 +60,14 @@ With an end at infinity, a line can be a telescope, a beam expander, a collimato
 
 `Combined f` is the effective focal length of all the lenses so far. `Beam in` is the widest parallel beam that gets through, and `Beam out` is how wide the light is when it leaves parallel. A near object's angular magnification compares it with itself seen from 250 mm.
 
+## Reading a report
+
+Gaps are shown to 0.001 mm. An answer that's marked "(rounded)" gets this line, with `S@inf` too:
+
+    The screen is in focus at the exact gap.
+
+Its images are for the exact gap as well, so the rounded layout that's printed may be out of focus: by 10 mm for `O ? L+10 2000 S`. If you're told just `The screen is in focus.`, the printed layout is exactly in focus.
+
 ## Rail marks
 
 For a rail with a mark every N millimeters from 0, `--marks N` says which mark to use for each solved answer, and what that costs in focus:

@@ -163,7 +163,7 @@ test "a lens that slides between two held ones has two answers at infinity" with
 
     No opening limits the light.
     Angular magnification: 2.618 (upright).
-    The screen is in focus.
+    The screen is in focus at the exact gap.
 
     ? = 280.902 mm (rounded)
     Gaps: O@inf L+100 280.902 L+50 169.098 L+100 S@inf
@@ -176,7 +176,7 @@ test "a lens that slides between two held ones has two answers at infinity" with
 
     No opening limits the light.
     Angular magnification: 0.382 (upright).
-    The screen is in focus.
+    The screen is in focus at the exact gap.
 
     """
   with_tool(() => {
@@ -248,7 +248,7 @@ test "each of two answers gets its nearest mark" with scenarios {
     L+100@138.197       500   +361.803         -2.618  52.361  inverted, real
 
     No opening limits the light.
-    The screen is in focus.
+    The screen is in focus at the exact gap.
     Nearest mark: O20@0 L+100@138 S@500
     There, the screen is out of focus: the last image is 1.158 mm beyond it.
 
@@ -260,7 +260,7 @@ test "each of two answers gets its nearest mark" with scenarios {
     L+100@361.803       500   +138.197         -0.382   7.639  inverted, real
 
     No opening limits the light.
-    The screen is in focus.
+    The screen is in focus at the exact gap.
     Nearest mark: O20@0 L+100@362 S@500
     There, the screen is out of focus: the last image is 0.168 mm beyond it.
 
@@ -326,7 +326,7 @@ test "marks count from the rail's 0, and sliding parts keep their gaps" with sce
     L+100@129.873       602   +472.127         -3.721  inverted, real
 
     A8@141.873 limits the light.
-    The screen is in focus.
+    The screen is in focus at the exact gap.
     Nearest mark: O@3 L+100@130 A8@142 S@602
     There, the screen is out of focus: the last image is 1.63 mm before it.
 
@@ -338,7 +338,7 @@ test "marks count from the rail's 0, and sliding parts keep their gaps" with sce
     L+100@475.127       602   +126.873         -0.269  inverted, real
 
     A8@487.127 limits the light.
-    The screen is in focus.
+    The screen is in focus at the exact gap.
     Nearest mark: O@3 L+100@475 A8@487 S@602
     There, the screen is out of focus: the last image is 0.118 mm before it.
 
@@ -386,7 +386,7 @@ test "the nearest mark is judged from the exact position" with scenarios {
     L+50@54.5       660     +605.5         -11.11  inverted, real
 
     No opening limits the light.
-    The screen is in focus.
+    The screen is in focus at the exact gap.
     Nearest mark: O@0 L+50@55 S@660
     There, the screen is out of focus: the last image is 55 mm before it.
 
@@ -398,7 +398,7 @@ test "the nearest mark is judged from the exact position" with scenarios {
     L+50@605.5       660      +54.5          -0.09  inverted, real
 
     No opening limits the light.
-    The screen is in focus.
+    The screen is in focus at the exact gap.
     Nearest mark: O@0 L+50@605 S@660
     There, the screen is out of focus: the last image is 0.495 mm before it.
 
@@ -420,7 +420,7 @@ test "a mark can send the last image to infinity" with scenarios {
     L+10@10.05   2010.05      +2000           -199  inverted, real
 
     No opening limits the light.
-    The screen is in focus.
+    The screen is in focus at the exact gap.
     Nearest mark: O@0 L+10@10 S@2010
     There, the screen is out of focus: the last image is at infinity.
 

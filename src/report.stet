@@ -152,6 +152,8 @@ fn screen_state(rail: Rail, last: Crossing) -> Text {
   near_screen_state(last, rail.mounts.any(mount => mount.part is :lens(_)))
 }
 
+fn needs_rounding(gap: Surd) -> Bool { gap.compare(gap.floor()) != 0 }
+
 // The rail may have been rounded, but what's said of the light comes from the exact `gap`.
 fn describe(rail: Rail, rays: [Ray], gap: Surd) -> Text {
   stations = stations_of(rail.mounts, rays, gap)
@@ -162,7 +164,8 @@ fn describe(rail: Rail, rays: [Ray], gap: Surd) -> Text {
   text.add("{image_table(stations, rail.object)}\n{stop_line(stops)}")
   if gaps.has_infinity() { text.add(beam_lines(rail.object, stops, last.ray)) }
   if rail.has_distant_screen or last.mount.part is :screen {
-    text.add("The screen is {screen_state(rail, last.ray)}.\n")
+    basis = if needs_rounding(gap) { " at the exact gap" } else { "" }
+    text.add("The screen is {screen_state(rail, last.ray)}{basis}.\n")
   }
 
   text
@@ -195,7 +198,7 @@ fn describe_answers(closed: Rail, slide: Slide, rays: [Ray], gaps: [Surd], pitch
   var text = "{count} the screen into focus.\n"
   for gap in gaps {
     shown = focus.shown(gap, closed.room(slide))
-    rounding = if gap.compare(shown) == 0 { "" } else { " (rounded)" }
+    rounding = if needs_rounding(gap) { " (rounded)" } else { "" }
     text.add("\n? = {length.text(shown)} mm{rounding}\n")
     text.add(describe(closed.moved(slide, shown), rays, gap))
     if pitch is some(apart) {

@@ -170,7 +170,7 @@ expect report("O5 ? L+100 0 A20 S@500") == """
   L+100@138.197       500   +361.803         -2.618   13.09  inverted, real
 
   A20@138.197 limits the light.
-  The screen is in focus.
+  The screen is in focus at the exact gap.
 
   ? = 361.803 mm (rounded)
   Gaps: O5 361.803 L+100 0 A20 138.197 S
@@ -180,7 +180,7 @@ expect report("O5 ? L+100 0 A20 S@500") == """
   L+100@361.803       500   +138.197         -0.382    1.91  inverted, real
 
   A20@361.803 limits the light.
-  The screen is in focus.
+  The screen is in focus at the exact gap.
 
   """
 

@@ -296,9 +296,11 @@ fn Puzzle.fits(self, gap: Number) -> Bool {
 
 fn Puzzle.answer(self, gap: Number) -> Text {
   expect @blur(gap).sign() == 0
-  rounding = if gap.is_same(gap.rounded()) { "" } else { " (rounded)" }
-  layout = @at(gap.rounded()).layout_lines()
-  "? = {gap.printed()} mm{rounding}\n{layout}\n{@at(gap).light_lines()}"
+  (layout, light) = (@at(gap.rounded()).layout_lines(), @at(gap).light_lines())
+  if gap.is_same(gap.rounded()) { return "? = {gap.printed()} mm\n{layout}\n{light}" }
+
+  at_exact_gap = light.replace("is in focus.", "is in focus at the exact gap.")
+  "? = {gap.printed()} mm (rounded)\n{layout}\n{at_exact_gap}"
 }
 
 // Tries several marks on each side of the part, from the lowest up.
