@@ -498,3 +498,65 @@ test "a rounded answer is only in focus at the exact gap" with scenarios {
     expect run_command("--marks 0.001 'O ? L+10 2000 S'") == CommandResult { stdout }
   })
 }
+
+test "an opening that hides the image is named as a field stop" with scenarios {
+  stdout = """
+    Gaps: O20 150 L+100 300 A1 0 S
+    Rail: O20@0 L+100@150 A1@450 S@450
+
+    Lens       Image at  From lens  Magnification  Height  Kind
+    L+100@150       450       +300             -2      40  inverted, real
+
+    No opening limits the light.
+    A1@450 is a field stop: it can crop the view, but not dim it.
+    The screen is in focus.
+
+    """
+  with_tool(() => {
+    expect run_command("'O20 150 L+100 300 A1 0 S'") == CommandResult { stdout }
+  })
+}
+
+test "a field stop comes between the limiting opening and the beam" with scenarios {
+  stdout = """
+    One gap brings the screen into focus.
+
+    ? = 50 mm
+    Gaps: O9@inf A25 0 L+200 200 A4 50 L+50 S@inf
+    Rail: O9@inf A25@0 L+200@0 A4@200 L+50@250 S@inf
+
+    Lens      Image at  From lens  Combined f  Height  Kind
+    L+200@0        200       +200        +200     1.8  inverted, real
+    L+50@250  infinity
+
+    A25@0 limits the light.
+    A4@200 is a field stop: it can crop the view, but not dim it.
+    Beam in: 25 mm wide.
+    Beam out: 6.25 mm wide.
+    Angular magnification: -4 (inverted).
+    The screen is in focus.
+
+    """
+  with_tool(() => {
+    expect run_command("'O9@inf A25 0 L+200 200 A4 ? L+50 S@inf'") == CommandResult { stdout }
+  })
+}
+
+test "a report with no answer names its field stops, in order" with scenarios {
+  stdout = """
+    No gap brings the screen into focus.
+
+    Before the unknown gap:
+    Lens       Image at  From lens  Magnification  Kind
+    L+100@150       450       +300             -2  inverted, real
+
+    No opening limits the light.
+    A5@0 is a field stop: it can crop the view, but not dim it.
+    A2@450 is a field stop: it can crop the view, but not dim it.
+
+    """
+  with_tool(() => {
+    expect run_command("'O 0 A5 150 L+100 300 A2 ? L+50 50 S'")
+      == CommandResult { exit_code: 1, stdout }
+  })
+}
