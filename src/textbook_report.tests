@@ -167,6 +167,19 @@ fn Bench.stop_line(self) -> Text {
   }
 }
 
+// A field stop is an opening at the object, or at the image that the lenses before it form.
+fn Bench.opening_lines(self) -> Text {
+  var text = @stop_line()
+  for at, placed in @parts {
+    :at(from_object, _) = @image_after(at) else continue
+    if placed.part is :opening(_) and @origin.plus(from_object).is_same(placed.position) {
+      text.add("{placed.name()} is a field stop: it can crop the view, but not dim it.\n")
+    }
+  }
+
+  text
+}
+
 // Returns the diameter of the parallel light that leaves, by sending it back through the bench:
 // it's the widest beam that every opening passes, through the lenses that are after it.
 fn Bench.width_out(self) -> Number? {
@@ -236,7 +249,7 @@ fn Bench.layout_lines(self) -> Text {
 }
 
 fn Bench.light_lines(self) -> Text {
-  "{@image_table(@lenses_among(0, @parts.size))}\n{@stop_line()}{@beam_lines()}{@screen_line()}"
+  "{@image_table(@lenses_among(0, @parts.size))}\n{@opening_lines()}{@beam_lines()}{@screen_line()}"
 }
 
 pub fn Bench.report(self) -> Text { "{@layout_lines()}\n{@light_lines()}" }
@@ -344,7 +357,7 @@ fn Puzzle.no_answer(self, would_focus: Bool) -> Text {
   }
 
   last_opening = widest.parts.find_last_where(placed => placed.part is :opening(_))
-  if (last_opening else -1) < @first { text.add("\n{widest.stop_line()}") }
+  if (last_opening else -1) < @first { text.add("\n{widest.opening_lines()}") }
 
   text
 }
