@@ -36,8 +36,9 @@
 - An image that the light would only reach after the next lens is called a "virtual object for the next lens", and one that's exactly at its own lens is "on the lens". Openings and the screen don't change an image's kind.
 - The opening that limits the light is the aperture stop: the one that passes the narrowest cone from the object's foot, or the narrowest parallel beam from a distant object. `A12` is 12 mm in diameter.
 - Lenses and the screen are taken to be wide enough never to limit the light. Nor does an opening that's exactly at the object or at an image. Openings that tie are all named.
+- Each opening that's exactly at the object or at an image gets a field stop line, in the layout's order, whatever its size or the object's. It's judged at the exact gap, and named as in the `Rail` line. These lines come right after the one about the limiting opening, and a report without that one has none. An opening where an image only seems to be, or where a lens keeps one from forming, can limit the light, so it isn't a field stop.
 - `S@inf` is in focus exactly when the last image is at infinity. Otherwise its line gives that image's rail position.
-- Only a layout with `inf` gets these lines, in this order, after the one about the limiting opening, for each answer or example gap:
+- Only a layout with `inf` gets these lines, in this order, after those about the openings, for each answer or example gap:
   - `Beam in`, if the object is distant and an opening limits the light. It's the diameter of the widest parallel beam that gets through, before the first part.
   - `Beam out`, if the last image is at infinity and an opening limits the light. It's the diameter, after the last lens, of the light that gets through from the object's foot.
   - `Angular magnification`, if the last image is at infinity, with or without a screen. It's the image's angle over a distant object's, or over a near one's as seen from 250 mm.

@@ -68,6 +68,11 @@ Gaps are shown to 0.001 mm. An answer that's marked "(rounded)" gets this line, 
 
 Its images are for the exact gap as well, so the rounded layout that's printed may be out of focus: by 10 mm for `O ? L+10 2000 S`. If you're told just `The screen is in focus.`, the printed layout is exactly in focus.
 
+An opening that's exactly at the object or at an image can't limit the light, but it can hide part of what you see. Each gets its own line, whatever its size, after the one about the limiting opening. For `O20 150 L+100 300 A1 0 S`:
+
+    No opening limits the light.
+    A1@450 is a field stop: it can crop the view, but not dim it.
+
 ## Rail marks
 
 For a rail with a mark every N millimeters from 0, `--marks N` says which mark to use for each solved answer, and what that costs in focus:

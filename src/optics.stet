@@ -198,6 +198,11 @@ pub fn aperture_stops(stations: [Station]) -> List<Station> {
   stops
 }
 
+// Whether this is an opening that's exactly at the object or at an image.
+pub fn Station.is_field_stop(self) -> Bool {
+  @mount.part is :opening(_) and @ray.height.sign() == 0
+}
+
 // Whether light that's `width` times as wide as the traced ray is high gets through this part.
 pub spec fn Station.passes(self, width: Exact) -> Bool {
   exact.whole(1).compare(width.times(@fill())) >= 0

@@ -108,6 +108,17 @@ fn stop_line(stops: [Station]) -> Text {
   }
 }
 
+fn opening_lines(stations: [Station], stops: [Station]) -> Text {
+  var text = stop_line(stops)
+  for station in stations {
+    if not station.is_field_stop() { continue }
+    name = station.mount.as_step().text()
+    text.add("{name} is a field stop: it can crop the view, but not dim it.\n")
+  }
+
+  text
+}
+
 // Stops that tie all pass the same light, so any one of them will do.
 fn beam_lines(object: Object, stops: [Station], last: Crossing) -> Text {
   var text = ""
@@ -161,7 +172,7 @@ fn describe(rail: Rail, rays: [Ray], gap: Surd) -> Text {
   last = stations.last() else panic("a layout has a part")
   gaps = rail.as_gaps()
   var text = "Gaps: {gaps.text()}\nRail: {rail.as_positions().text()}\n\n"
-  text.add("{image_table(stations, rail.object)}\n{stop_line(stops)}")
+  text.add("{image_table(stations, rail.object)}\n{opening_lines(stations, stops)}")
   if gaps.has_infinity() { text.add(beam_lines(rail.object, stops, last.ray)) }
   if rail.has_distant_screen or last.mount.part is :screen {
     basis = if needs_rounding(gap) { " at the exact gap" } else { "" }
@@ -246,7 +257,7 @@ fn describe_unsolved(slide: Slide, closed: Rail, rays: [Ray]) -> Text {
   }
 
   if not closed.mounts[slide.first..].any(mount => mount.part is :opening(_)) {
-    text.add("\n{stop_line(optics.aperture_stops(earlier))}")
+    text.add("\n{opening_lines(earlier, optics.aperture_stops(earlier))}")
   }
 
   text

@@ -121,6 +121,30 @@ expect stop("O@inf A20 100 L+100 50 A12") == "A20@0 limits the light."
 expect stop("O@inf A25 100 L+100 50 A12") == "A12@150 limits the light."
 expect stop("O@inf L+100 100 A1") == "No opening limits the light."
 
+fn field_stops(line: Str) -> Text {
+  text = report(line)
+  ending = " is a field stop: it can crop the view, but not dim it."
+  text.lines().filter_map(each_line => each_line.strip_suffix(ending)).join(" ")
+}
+
+test field_stops {
+  "O1 150 L+100 300 A999 0 A1 0 L+50 0 A2" => "A999@450 A1@450 A2@450"
+  "O 150 L+100 299.999 A1 0.002 A1"        => ""
+
+  // The light doesn't pass through these images, so an opening there can limit it.
+  "O 150 L+100 100 L+50 200 A1"            => ""
+  "O@inf A1 25 L-25"                       => ""
+
+  // An answer is judged at its exact gap, and an example at its own.
+  "O 130 L+100 ? A1 0 S"                   => "A1@563.333"
+  "O 130 L+100 433.333 A1 ? S"             => ""
+  "O ? L+100 A1@500 0 S"                   => "A1@500 A1@500"
+  "O ? A1 L+100@150 S@450"                 => "A1@0"
+
+  // This has no answer, and so no line about the limiting opening.
+  "O 0 A1 150 L+100 ? A12 S@460"           => ""
+}
+
 // The lines after the one about the limiting opening.
 fn ending(line: Str) -> List<Text> {
   text = report(line)
@@ -143,11 +167,13 @@ expect ending("O@inf A0.01 0 L+300 299 L-1") == [
 
 // An opening at an image, or at the object, gives the beam no width.
 expect ending("O@inf L+200 200 A1 50 L+50 10 S") == [
+  "A1@200 is a field stop: it can crop the view, but not dim it.",
   "Angular magnification: -4 (inverted).",
   "The screen is out of focus: the last image is at infinity.",
 ]
 
 expect ending("O 0 A1 50 L+50 S@inf") == [
+  "A1@0 is a field stop: it can crop the view, but not dim it.",
   "Angular magnification: 5 (upright), compared with the object at 250 mm.",
   "The screen is in focus.",
 ]
