@@ -560,3 +560,71 @@ test "a report with no answer names its field stops, in order" with scenarios {
       == CommandResult { exit_code: 1, stdout }
   })
 }
+
+test "a nearer mark that's passed over is named" with scenarios {
+  stdout = """
+    One gap brings the screen into focus.
+
+    ? = 0.667 mm (rounded)
+    Gaps: O 160 L+100 266 A12 0.667 S
+    Rail: O@0 L+100@160 A12@426 S@426.667
+
+    Lens       Image at  From lens  Magnification  Kind
+    L+100@160   426.667   +266.667         -1.667  inverted, real
+
+    A12@426 limits the light.
+    The screen is in focus at the exact gap.
+    Nearest mark: O@0 L+100@160 A12@426 S@450
+    There, the screen is out of focus: the last image is 23.333 mm before it.
+    The mark at 425 is nearer, but would push one part past another.
+
+    """
+  with_tool(() => {
+    expect run_command("--marks 25 'O 160 L+100 266 A12 ? S'") == CommandResult { stdout }
+  })
+}
+
+test "the higher mark of a tie is passed over without a word" with scenarios {
+  stdout = """
+    One gap brings the screen into focus.
+
+    ? = 150 mm
+    Gaps: O 150 L+100 5 A9 295 S
+    Rail: O@0 L+100@150 A9@155 S@450
+
+    Lens       Image at  From lens  Magnification  Kind
+    L+100@150       450       +300             -2  inverted, real
+
+    A9@155 limits the light.
+    The screen is in focus.
+    Nearest mark: O@0 L+100@140 A9@155 S@450
+    There, the screen is out of focus: the last image is 40 mm beyond it.
+
+    """
+  with_tool(() => {
+    expect run_command("--marks 20 'O ? L+100 A9@155 S@450'") == CommandResult { stdout }
+  })
+}
+
+test "no mark is named as nearer if none is used" with scenarios {
+  stdout = """
+    One gap brings the screen into focus.
+
+    ? = 2 mm
+    Gaps: O@110 2 L+2 8 A5 S@inf
+    Rail: O@110 L+2@112 A5@120 S@inf
+
+    Lens     Image at  From lens  Magnification  Kind
+    L+2@112  infinity
+
+    A5@120 limits the light.
+    Beam out: 5 mm wide.
+    Angular magnification: 125 (upright), compared with the object at 250 mm.
+    The screen is in focus.
+    No mark keeps the parts in order.
+
+    """
+  with_tool(() => {
+    expect run_command("--marks 25 'O@110 ? L+2 A5@120 S@inf'") == CommandResult { stdout }
+  })
+}
