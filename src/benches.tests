@@ -131,7 +131,7 @@ fn expect_report(line: Str, expected: Str, pitch: Pitch) {
 }
 
 fn without_mark_lines(text: Str) -> Text {
-  added = ["Nearest mark: ", "There, ", "No mark "]
+  added = ["Nearest mark: ", "There, ", "The mark at ", "No mark "]
   text.split('\n').filter(line => not added.any(start => line.starts_with(start))).join("\n")
 }
 

@@ -321,16 +321,25 @@ fn Puzzle.mark_lines(self, gap: Number, pitch: Number?) -> Text {
   apart = pitch else return ""
   start = @closed.parts[@first].position
   around = start.plus(gap).over(apart).rounded(0)
+  gaps = List.filled_by(5, at => around.plus(number(at - 2)).times(apart).minus(start))
   var best: Number? = none
-  for offset in -2..=2 {
-    tried = around.plus(number(offset)).times(apart).minus(start)
+  for tried in gaps {
     is_farther = best is some(kept) and kept.minus(gap).abs().is_below(tried.minus(gap).abs())
     if not is_farther and @fits(tried) { best = tried }
   }
 
   chosen = best else return "No mark keeps the parts in order.\n"
   bench = @at(chosen)
-  "Nearest mark: {bench.rail()}\n{bench.screen_line().replace("The screen", "There, the screen")}"
+  var text = "Nearest mark: {bench.rail()}\n"
+  text.add(bench.screen_line().replace("The screen", "There, the screen"))
+  for tried in gaps {
+    if tried.minus(gap).abs().is_below(chosen.minus(gap).abs()) {
+      mark = start.plus(tried).printed()
+      text.add("The mark at {mark} is nearer, but would push one part past another.\n")
+    }
+  }
+
+  text
 }
 
 fn Puzzle.is_image_fixed(self, lens: Size) -> Bool {
