@@ -2,8 +2,7 @@
 
 ## Open questions about the spec
 
-- What should `--marks` show if the nearest mark would push one part past another? The ticket asks for the nearest, but rule 1 forbids that layout. For now, `Nearest mark` is the nearest that keeps the parts in order, so `--marks 25 'O 160 L+100 266 A12 ? S'` puts the screen at 450, and not at 425, in front of the opening.
-- And if no mark keeps them in order, as in `--marks 25 'O 130 A9 ? L+100 A9@145 S@500'`? For now, that answer gets one line in place of the two: `No mark keeps the parts in order.`
+None.
 
 ## Rules that must always hold
 
@@ -20,6 +19,7 @@
 11. What I'm told about the screen at a mark is true of the layout that's shown there.
 12. Apart from the added lines, a report is the same with `--marks` as without it.
 13. If I'm told just `The screen is in focus.`, the `Rail` line above it types back in as exactly in focus.
+14. I'm told whenever a nearer mark was passed over, and only then.
 
 ## Other rules that a user would notice
 
@@ -46,5 +46,5 @@
 - If no gap is, the report has no `Gaps`, `Rail`, beam or angular magnification line. It still has the images formed before the `?`, and those of held lenses after it that the gap can't change. It says nothing of the limiting opening if any opening comes after the `?`, even the only one, as in `O 150 L+100 ? A12 S@460`.
 - With no answer, the last image before the `?` is called a virtual object only if the next lens has to be in front of it, however wide the gap. So it's "real" if that depends on the gap, as in `O 150 L+100 ? L+50 50 S`.
 - `--marks N` is refused unless N is a length of more than 0. The marks count from the rail's 0, wherever the object is.
-- The nearest mark is judged from the part's exact position, not the printed one, and a tie goes to the higher mark. Parts may touch there.
+- `Nearest mark` is the nearest that keeps the parts in order, and parts may touch there. It's judged from the part's exact position, not the printed one, and so is whether another mark is nearer. If no mark keeps the parts in order, the answer gets only the line that says so.
 - Each solved answer gets its own mark, even if it's already on one, or both answers get the same one. A report with no `?`, with no answer or with every gap in focus gets none, and no report's exit code depends on the marks.

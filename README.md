@@ -92,7 +92,13 @@ For a rail with a mark every N millimeters from 0, `--marks N` says which mark t
     Nearest mark: O@0 L+50@150 S@230
     There, the screen is out of focus: the last image is 5 mm before it.
 
-The part just after the `?` moves to the mark that's nearest its exact position, or the higher one in a tie. Parts that slide with it keep their gaps, and all others stay where they are. A mark that would push one part past another is passed over. If they all would, the answer gets one line in place of the two: `No mark keeps the parts in order.`
+The part just after the `?` moves to the mark that's nearest its exact position, or the higher one in a tie. Parts that slide with it keep their gaps, and all others stay where they are. A mark that would push one part past another is passed over. If it's strictly nearer than the one that's used, a third line says so, since moving the other part may be the better choice. For `--marks 25 'O 160 L+100 266 A12 ? S'`:
+
+    Nearest mark: O@0 L+100@160 A12@426 S@450
+    There, the screen is out of focus: the last image is 23.333 mm before it.
+    The mark at 425 is nearer, but would push one part past another.
+
+If every mark would push one part past another, the answer gets only the line `No mark keeps the parts in order.`
 
 ## Exit codes
 

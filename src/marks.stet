@@ -9,14 +9,17 @@ import ./surd { Surd }
 // The distance between marks. The first is at the rail's 0.
 pub type Pitch = Extent
 
-// Returns the rail with the slide's first part on the mark that's nearest to where `gap` puts it,
-// or the higher in a tie. Only marks that keep the parts in order count, so there may be none.
-pub fn nearest(closed: Rail, slide: Slide, gap: Surd, pitch: Pitch) -> Rail? {
+// The rail with a part on a mark, and the position of a nearer mark, if one had to be passed over.
+pub data Choice { marked: Rail, passed_over: Length? }
+
+// Puts the slide's first part on the mark that's nearest to where `gap` puts it, or the higher in a
+// tie. Only marks that keep the parts in order count, so there may be none.
+pub fn nearest(closed: Rail, slide: Slide, gap: Surd, pitch: Pitch) -> Choice? {
   proved require slide.first < closed.mounts.size, focus.is_possible(gap, closed.room(slide))
 
   // The rest of the slide moves with that part, and nothing else does.
   spec closed_at = closed.mounts[slide.first].position.value()
-  claim if result is some(marked) {
+  claim if result is some(Choice { marked, .. }) {
     chosen = marked.mounts[slide.first].position.value() - closed_at
     is_best(chosen, gap, closed_at, closed.room(slide), pitch)
       and marked.object == closed.object
@@ -26,7 +29,8 @@ pub fn nearest(closed: Rail, slide: Slide, gap: Surd, pitch: Pitch) -> Rail? {
   claim if result is none { no_mark_fits(closed_at, closed.room(slide), pitch) }
 
   start = closed.mounts[slide.first].position
-  closed.moved(slide, try best_gap(gap, start, closed.room(slide), pitch))
+  (best, passed_over) = try best_gap(gap, start, closed.room(slide), pitch)
+  Choice { marked: closed.moved(slide, best), passed_over }
 }
 
 spec fn is_mark(position: Int, pitch: Pitch) -> Bool {
@@ -59,9 +63,13 @@ spec fn no_mark_fits(start: Int, room: Distance?, pitch: Pitch) -> Bool {
   }
 }
 
-fn best_gap(exact: Surd, start: Distance, room: Distance?, pitch: Pitch) -> Distance? {
+// Returns the gap that reaches the best mark, and the position of any nearer one.
+fn best_gap(exact: Surd, start: Distance, room: Distance?, pitch: Pitch) -> (Distance, Length?)? {
   proved require focus.is_possible(exact, room)
-  claim if result is some(chosen) { is_best(chosen.value(), exact, start.value(), room, pitch) }
+  claim if result is some((chosen, _)) {
+    is_best(chosen.value(), exact, start.value(), room, pitch)
+  }
+
   claim if result is none { no_mark_fits(start.value(), room, pitch) }
 
   below = exact.floor()
@@ -74,8 +82,8 @@ fn best_gap(exact: Surd, start: Distance, room: Distance?, pitch: Pitch) -> Dist
   lower = last_mark_up_to(start.add(below), pitch).sub(start)
   higher = lower.add(pitch)
   proof surd.floor_bounds_halves(exact, below.value(), lower.value() + higher.value())
-  is_lower_nearer = exact.compare_halves(lower.add(higher)) < 0
-  (nearer, farther) = if is_lower_nearer { (lower, higher) } else { (higher, lower) }
+  past_halfway = exact.compare_halves(lower.add(higher))
+  (nearer, farther) = if past_halfway < 0 { (lower, higher) } else { (higher, lower) }
   best = try (if_room_for(nearer, room) else if_room_for(farther, room))
   prove every position: Length {
     other = position.value() - start.value()
@@ -84,7 +92,8 @@ fn best_gap(exact: Surd, start: Distance, room: Distance?, pitch: Pitch) -> Dist
     surd.floor_bounds_halves(exact, below.value(), best.value() + position.value() - start.value())
   }
 
-  best
+  is_passed_over = past_halfway != 0 and best.compare(nearer) != 0
+  (best, if is_passed_over { some(start.add(nearer)) } else { none })
 }
 
 fn last_mark_up_to(position: Length, pitch: Pitch) -> Length {

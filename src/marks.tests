@@ -6,7 +6,8 @@ fn marked(line: Str, gap: Surd, pitch: Str) -> Text {
   written = shorthand.parse(line)
   slide = Slide.of(written) else panic("the line has a ?")
   found = nearest(Rail.of(written), slide, gap, length.read(pitch)) else return "none"
-  found.as_positions().text()
+  rail = found.marked.as_positions().text()
+  if found.passed_over is some(mark) { "{rail}, not {length.text(mark)}" } else { rail }
 }
 
 fn on_mark(line: Str, gap: Str, pitch: Str) -> Text {
@@ -26,15 +27,26 @@ test on_mark {
 
   // Parts may touch, but not pass each other.
   "O@25 ? S", "1", "25"                        => "O@25 S@25"
-  "O@25.001 ? S", "1", "25"                    => "O@25.001 S@50"
+  "O@25.001 ? S", "1", "25"                    => "O@25.001 S@50, not 25"
   "O ? L+50 5 A8 S@55", "49", "25"             => "O@0 L+50@50 A8@55 S@55"
-  "O ? L+50 5 A8 S@54.999", "49", "25"         => "O@0 L+50@25 A8@30 S@54.999"
+  "O ? L+50 5 A8 S@54.999", "49", "25"         => "O@0 L+50@25 A8@30 S@54.999, not 50"
   "O@26 ? L+50 S@49", "10", "25"               => "none"
+
+  // Neither mark of a tie is nearer than the other.
+  "O ? L+50 S@49", "37.5", "25"                => "O@0 L+50@25 S@49"
+  "O ? L+50 S@49", "37.501", "25"              => "O@0 L+50@25 S@49, not 50"
+  "O@26 ? S", "11.5", "25"                     => "O@26 S@50"
+  "O@26 ? S", "11.499", "25"                   => "O@26 S@50, not 25"
 }
 
 test "a gap that only rounds to a tie isn't one" {
   just_under = Surd.fraction(Integer.from_int(124_999), Integer.from_int(10))
   expect marked("O ? S", just_under, "5") == "O@0 S@10"
+}
+
+test "a mark that's nearer by less than a micrometer is still nearer" {
+  just_over = Surd.fraction(Integer.from_int(375_001), Integer.from_int(10))
+  expect marked("O ? L+50 S@49", just_over, "25") == "O@0 L+50@25 S@49, not 50"
 }
 
 test "a tie between two micrometers goes to the higher mark" {

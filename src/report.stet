@@ -5,7 +5,7 @@ import unicode
 import ./focus
 import ./layout { Layout, Object }
 import ./length { Length }
-import ./marks { Pitch }
+import ./marks { Choice, Pitch }
 import ./optics { Finite, Image, Kind, Station }
 import ./rail { Mount, Rail, Slide, slide_follows_layout }
 import ./ray { Crossing, Ray }
@@ -182,16 +182,18 @@ fn describe(rail: Rail, rays: [Ray], gap: Surd) -> Text {
   text
 }
 
-fn describe_mark(marked: Rail) -> Text {
+fn describe_mark(choice: Choice) -> Text {
   // What's said of the screen comes from the textbook's last image for the layout that's shown.
   claim before screen_state(described, last) {
-    described == marked and last.ends(marked.with_gap(none, 0))
+    described == choice.marked and last.ends(choice.marked.with_gap(none, 0))
   }
 
-  claim before Rail.as_positions(shown) { shown == marked }
+  claim before Rail.as_positions(shown) { shown == choice.marked }
 
-  state = screen_state(marked, ray.last_crossing(marked))
-  "Nearest mark: {marked.as_positions().text()}\nThere, the screen is {state}.\n"
+  state = screen_state(choice.marked, ray.last_crossing(choice.marked))
+  text = "Nearest mark: {choice.marked.as_positions().text()}\nThere, the screen is {state}.\n"
+  nearer = choice.passed_over else return text
+  "{text}The mark at {length.text(nearer)} is nearer, but would push one part past another.\n"
 }
 
 fn describe_answers(closed: Rail, slide: Slide, rays: [Ray], gaps: [Surd], pitch: Pitch?) -> Text {
@@ -203,7 +205,7 @@ fn describe_answers(closed: Rail, slide: Slide, rays: [Ray], gaps: [Surd], pitch
 
   // A mark is chosen for an exact answer too.
   claim before marks.nearest(_, _, used, apart) { gaps.has(used) and pitch == some(apart) }
-  claim before describe_mark(marked) { last marks.nearest returned some(marked) }
+  claim before describe_mark(choice) { last marks.nearest returned some(choice) }
 
   count = if gaps.size == 1 { "One gap brings" } else { "Two gaps bring" }
   var text = "{count} the screen into focus.\n"
@@ -214,7 +216,7 @@ fn describe_answers(closed: Rail, slide: Slide, rays: [Ray], gaps: [Surd], pitch
     text.add(describe(closed.moved(slide, shown), rays, gap))
     if pitch is some(apart) {
       text.add(match marks.nearest(closed, slide, gap, apart) {
-        some(marked) => describe_mark(marked)
+        some(choice) => describe_mark(choice)
         none => "No mark keeps the parts in order.\n"
       })
     }

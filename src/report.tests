@@ -47,10 +47,11 @@ expect row("O@inf L+100 50 L-150", "L-") == "L-150@50 125 +75 +150 inverted, rea
 expect row("O1@inf L+0.001 0 L+0.002", "L+0.002")
   == "L+0.002@0 0.001 +0.001 +0.000667 0.000000667 inverted, real"
 
-// The last line of the report, which is about its last answer's mark.
+// What the report says of the screen at its last answer's mark, or else its last line.
 fn at_mark(line: Str, pitch: Str) -> Text {
   text = Report.of(shorthand.parse(line), some(length.read(pitch))).text
-  last = text.lines().last() else panic("a report has a line")
+  lines = text.lines().filter(each_line => not each_line.starts_with("The mark at "))
+  last = lines.last() else panic("a report has a line")
   last.trim_prefix("There, the screen is ")
 }
 
