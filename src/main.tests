@@ -628,3 +628,19 @@ test "no mark is named as nearer if none is used" with scenarios {
     expect run_command("--marks 25 'O@110 ? L+2 A5@120 S@inf'") == CommandResult { stdout }
   })
 }
+
+test "an image that the next lens may catch is only real if the gap is wide enough" with scenarios {
+  stdout = """
+    No gap brings the screen into focus.
+
+    Before the unknown gap:
+    Lens       Image at  From lens  Magnification  Kind
+    L+100@150       450       +300             -2  inverted, real if the gap is wide enough
+
+    No opening limits the light.
+
+    """
+  with_tool(() => {
+    expect run_command("'O 150 L+100 ? L+50 50 S'") == CommandResult { exit_code: 1, stdout }
+  })
+}
