@@ -158,6 +158,38 @@ fn expect_marks_to_type_back(text: Str) {
   }
 }
 
+// The kind of each image in a report, or in a piece of one.
+fn kinds(text: Str) -> List<Text> {
+  rows = text.lines().filter(line => line.starts_with("L+") or line.starts_with("L-"))
+  rows.map(row => "{row.cut_text(", ").1 else "at infinity"}")
+}
+
+// With no answer, an image's kind is the one that it has at each gap that's typed in place of the
+// `?`. If it has two, the report says that it depends on the gap.
+fn expect_kinds_to_hold(line: Str, widest_gap: Number) {
+  found = Report.of(shorthand.parse(line))
+  if not found.has_no_answer { return }
+
+  (before, after) = found.text.cut_text("After the unknown gap")
+  (earlier, held) = (kinds(before), kinds(after else ""))
+  gaps = [number(0), widest_gap.over(number(2)), widest_gap]
+  kinds_by_gap = gaps.map(gap => {
+    typed = kinds(Report.of(shorthand.parse(line.replace("?", gap.printed()))).text)
+    typed.first_items(earlier.size) + typed.last_items(held.size)
+  })
+
+  for at, told in earlier + held {
+    var seen = kinds_by_gap.map(typed => typed[at])
+    seen.dedup()
+    expected = match seen {
+      ["virtual object for the next lens", "real"] => "real if the gap is wide enough"
+      else => seen.join(", then ")
+    }
+
+    expect "{line}: {told}" == "{line}: {expected}"
+  }
+}
+
 fn expect_lens_needed(line: Str) {
   expect shorthand.parse(line) fails shorthand.Mistake { problem: :no_lens, .. }
 }
@@ -180,9 +212,11 @@ fn Plan.expect_solved(self, ends: Ends, unknown: Size) {
   var end = unknown + 1
   while end < closed.parts.size and not @is_held(end) { end += 1 }
 
+  (line, puzzle) = (@line(closed, unknown), Puzzle { closed, first: unknown, end })
+  expect_kinds_to_hold(line, puzzle.widest_gap())
+
   pitch = @pitch_micrometers()
-  expected = Puzzle { closed, first: unknown, end }.report(millimeters(pitch))
-  expect_report(@line(closed, unknown), expected, Integer.from_int(pitch))
+  expect_report(line, puzzle.report(millimeters(pitch)), Integer.from_int(pitch))
 }
 
 test "a line gets the textbook's report, whichever of its gaps is unknown" (plan: Plan) {

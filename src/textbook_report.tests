@@ -271,6 +271,11 @@ fn Puzzle.room(self) -> Number? {
   if @end < @closed.parts.size { some(@closed.gap_before(@end)) } else { none }
 }
 
+// If nothing holds the slide back, this takes it past any image of these benches.
+pub fn Puzzle.widest_gap(self) -> Number {
+  @room() else number(Int.max_value()).times(number(Int.max_value()))
+}
+
 fn Puzzle.blur(self, gap: Number) -> Number {
   bench = @at(gap)
   if bench.is_screen_distant {
@@ -348,13 +353,13 @@ fn Puzzle.is_image_fixed(self, lens: Size) -> Bool {
 }
 
 // Has every lens that stays put, unless the unknown gap changes its image. The next lens is put as
-// far off as it can be, which is past any image of these benches if nothing holds it back.
+// far off as it can be.
 fn Puzzle.no_answer(self, would_focus: Bool) -> Text {
   too_long = @room().map(most => ", or more than {most.printed()} mm") else ""
   reason = if would_focus { ": it would have to be negative{too_long}" } else { "" }
   var text = "No gap brings the screen into focus{reason}.\n"
 
-  widest = @at(@room() else number(Int.max_value()).times(number(Int.max_value())))
+  widest = @at(@widest_gap())
   before = widest.lenses_among(0, @first)
   if not before.is_empty() {
     text.add("\nBefore the unknown gap:\n{widest.image_table(before)}")
