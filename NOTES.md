@@ -20,6 +20,7 @@ None.
 12. Apart from the added lines, a report is the same with `--marks` as without it.
 13. If I'm told just `The screen is in focus.`, the `Rail` line above it types back in as exactly in focus.
 14. I'm told whenever a nearer mark was passed over, and only then.
+15. With no answer, an image called just "real" is real at every gap that fits.
 
 ## Other rules that a user would notice
 
@@ -44,7 +45,7 @@ None.
   - `Angular magnification`, if the last image is at infinity, with or without a screen. It's the image's angle over a distant object's, or over a near one's as seen from 250 mm.
 - If every gap is in focus, as when the light crosses it in parallel, the report says so and shows a gap of 0 as an example.
 - If no gap is, the report has no `Gaps`, `Rail`, beam or angular magnification line. It still has the images formed before the `?`, and those of held lenses after it that the gap can't change. It says nothing of the limiting opening if any opening comes after the `?`, even the only one, as in `O 150 L+100 ? A12 S@460`.
-- With no answer, the last image before the `?` is called a virtual object only if the next lens has to be in front of it, however wide the gap. So it's "real" if that depends on the gap, as in `O 150 L+100 ? L+50 50 S`.
+- With no answer, the last image before the `?` is "real if the gap is wide enough" if it's real at any gap that fits, even just the widest, and a virtual object at another. Otherwise it has the kind that it has at every gap that fits.
 - `--marks N` is refused unless N is a length of more than 0. The marks count from the rail's 0, wherever the object is.
 - `Nearest mark` is the nearest that keeps the parts in order, and parts may touch there. It's judged from the part's exact position, not the printed one, and so is whether another mark is nearer. If no mark keeps the parts in order, the answer gets only the line that says so.
 - Each solved answer gets its own mark, even if it's already on one, or both answers get the same one. A report with no `?`, with no answer or with every gap in focus gets none, and no report's exit code depends on the marks.

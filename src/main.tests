@@ -207,7 +207,7 @@ test "a telescope that can't be focused has no answer" with scenarios {
 
     Before the unknown gap:
     Lens     Image at  From lens  Combined f  Kind
-    L+100@0       100       +100        +100  inverted, real
+    L+100@0       100       +100        +100  inverted, real if the gap is wide enough
 
     No opening limits the light.
 

@@ -21,7 +21,13 @@ pub type Kind =
   | real
   | virtual
   | on_lens
-  | intercepted  // It would be real, but the light reaches another lens first.
+  | intercepted   // It would be real, but the light reaches another lens first.
+  | real_if_wide  // It's intercepted unless the unknown gap is wide enough.
+
+// Where along the rail a lens can be. With no `farthest`, nothing holds it back.
+pub data Span { nearest: Surd, farthest: Surd? }
+
+fn Station.span(self) -> Span { Span { nearest: @ray.position, farthest: @ray.position } }
 
 // The distance is from the lens, and the magnification is from the object, through every lens so
 // far. That's negative if the image is inverted. For a distant object, it's the image's height for
@@ -30,13 +36,16 @@ pub data Finite { position: Surd, distance: Surd, magnification: Surd, kind: Kin
 
 pub type Image = finite(Finite) | at_infinity
 
-fn image_kind(distance: Surd, position: Surd, next_lens: Surd?) -> Kind {
+fn image_kind(distance: Surd, position: Surd, next_lens: Span?) -> Kind {
   match distance.sign() {
     -1 => :virtual
     0 => :on_lens
     else => {
-      is_past_next = next_lens is some(next) and position.sub(next).sign() > 0
-      if is_past_next { :intercepted } else { :real }
+      next = next_lens else return :real
+      if position.sub(next.nearest).sign() <= 0 { return :real }
+
+      is_always_past = next.farthest is some(farthest) and position.sub(farthest).sign() > 0
+      if is_always_past { :intercepted } else { :real_if_wide }
     }
   }
 }
@@ -52,7 +61,7 @@ pub spec fn Image.is_formed_by(self, lens: Crossing) -> Bool {
     and image.magnification.value().times(slope).is_same(exact.whole(1))
 }
 
-fn image_after(lens: Crossing, next_lens: Surd?) -> Image {
+fn image_after(lens: Crossing, next_lens: Span?) -> Image {
   claim result.is_formed_by(lens)
   claim (result is :at_infinity) == (lens.slope.excess(0) == 0)
 
@@ -69,9 +78,9 @@ fn image_after(lens: Crossing, next_lens: Surd?) -> Image {
   })
 }
 
-// Returns each lens, with the image that it forms. `further_lens` is the position of the first lens
-// beyond these stations.
-pub fn images(stations: [Station], further_lens: Surd?) -> List<(Mount, Image)> {
+// Returns each lens, with the image that it forms. `further_lens` is where the first lens beyond
+// these stations can be.
+pub fn images(stations: [Station], further_lens: Span?) -> List<(Mount, Image)> {
   spec formers = stations.filter(station => station.mount.part is :lens(_))
   claim result.size == formers.size
   claim every at, lens in formers {
@@ -81,7 +90,7 @@ pub fn images(stations: [Station], further_lens: Surd?) -> List<(Mount, Image)> 
   lenses = stations.filter(station => station.mount.part is :lens(_))
   var found = List<(Mount, Image)>()
   for at, lens in lenses {
-    next_lens = lenses.get(at + 1)?.ray.position else further_lens
+    next_lens = lenses.get(at + 1).map(next => next.span()) else further_lens
     found.push((lens.mount, image_after(lens.ray, next_lens)))
   }
 

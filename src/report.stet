@@ -6,7 +6,7 @@ import ./focus
 import ./layout { Layout, Object }
 import ./length { Length }
 import ./marks { Choice, Pitch }
-import ./optics { Finite, Image, Kind, Station }
+import ./optics { Finite, Image, Kind, Span, Station }
 import ./rail { Mount, Rail, Slide, slide_follows_layout }
 import ./ray { Crossing, Ray }
 import ./surd { Surd }
@@ -48,10 +48,11 @@ fn way_up(magnification: Surd) -> Str {
 }
 
 table kind_text(kind: Kind) -> Str {
-  :real        => "real"
-  :virtual     => "virtual"
-  :on_lens     => "on the lens"
-  :intercepted => "virtual object for the next lens"
+  :real         => "real"
+  :virtual      => "virtual"
+  :on_lens      => "on the lens"
+  :intercepted  => "virtual object for the next lens"
+  :real_if_wide => "real if the gap is wide enough"
 }
 
 fn finite_cells(image: Finite, object: Object) -> List<Text> {
@@ -73,7 +74,7 @@ fn image_row(lens: Mount, image: Image, object: Object) -> List<Text> {
   }
 }
 
-fn image_table(stations: [Station], object: Object, further_lens: Surd? = none) -> Text {
+fn image_table(stations: [Station], object: Object, further_lens: Span? = none) -> Text {
   images = optics.images(stations, further_lens)
   if images.is_empty() { return "There's no lens, so there's no image.\n" }
 
@@ -236,11 +237,12 @@ fn describe_every_gap(closed: Rail, slide: Slide, rays: [Ray]) -> Text {
   "Every gap {range} brings the screen into focus.\n\n{example}"
 }
 
-// Returns how far along the rail the first lens after the unknown gap can be, if there's a limit.
-fn farthest_next_lens(slide: Slide, closed: Rail) -> Surd? {
-  widest = closed.moved(slide, try closed.room(slide))
-  lens = try widest.mounts[slide.first..].first_where(mount => mount.part is :lens(_))
-  Surd.of(lens.position)
+// Returns where the first lens after the unknown gap can be, if there is such a lens.
+fn next_lens_span(slide: Slide, closed: Rail) -> Span? {
+  at = slide.first + try closed.mounts[slide.first..].find_where(mount => mount.part is :lens(_))
+  nearest = Surd.of(closed.mounts[at].position)
+  room = closed.room(slide) else return Span { nearest, farthest: none }
+  Span { nearest, farthest: Surd.of(closed.moved(slide, room).mounts[at].position) }
 }
 
 // Says what's known without the unknown gap, which often shows why it has no answer.
@@ -249,7 +251,7 @@ fn describe_unsolved(slide: Slide, closed: Rail, rays: [Ray]) -> Text {
   (earlier, held) = (stations[..slide.first], stations[slide.end..])
   var text = ""
   if has_lens(earlier) {
-    images = image_table(earlier, closed.object, farthest_next_lens(slide, closed))
+    images = image_table(earlier, closed.object, next_lens_span(slide, closed))
     text.add("\nBefore the unknown gap:\n{images}")
   }
 

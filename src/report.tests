@@ -245,8 +245,28 @@ expect row(
   "L+100",
 ) == "L+100@150 450 +300 -2 inverted, virtual object for the next lens"
 
-expect row(each("O 150 L+100 ? A5 L+50@450 10 S", "O 150 L+100 ? L+50 50 S"), "L+100")
-  == "L+100@150 450 +300 -2 inverted, real"
+// It always does if that lens can't be before 450, or there isn't one.
+expect row(
+  each(
+    "O 150 L+100 ? A5 L+50@450 10 S",
+    "O 150 L+100 ? A5 300 L-50 50 S",
+    "O 150 L+100 400 A5 ? S",
+  ),
+  "L+100",
+) == "L+100@150 450 +300 -2 inverted, real"
+
+// Otherwise it depends on the gap, even if only the widest will do, or all but the narrowest.
+expect row(
+  each(
+    "O 150 L+100 ? L+50 50 S",
+    "O 150 L+100 ? L+500 A5@450 10 S",
+    "O 150 L+100 299.999 A5 ? L+50 50 S",
+  ),
+  "L+100",
+) == "L+100@150 450 +300 -2 inverted, real if the gap is wide enough"
+
+expect row("O 150 L+100 400 L+50 ? L+50 50 S", "L+50@550")
+  == "L+50@550 650 +100 2 upright, real if the gap is wide enough"
 
 expect report("O 50 L+100 ? S")
   .starts_with("No gap brings the screen into focus: it would have to be negative.\n")

@@ -94,13 +94,11 @@ fn Bench.combined_focal_length(self, count: Size) -> Number {
   number(1).over(power)
 }
 
-fn Bench.image_row(self, at: Size) -> Text {
+// The kind of an image at `position` that's formed by part `at`.
+fn Bench.kind(self, at: Size, position: Number) -> Text {
   lens = @parts[at]
-  :at(from_object, magnification) = @image_after(at + 1) else return "{lens.name()} infinity"
-
-  position = @origin.plus(from_object)
   next_lens = @parts[at + 1..].first_where(placed => placed.part is :lens(_))
-  kind = if position.is_below(lens.position) {
+  if position.is_below(lens.position) {
     "virtual"
   } else if position.is_same(lens.position) {
     "on the lens"
@@ -108,6 +106,18 @@ fn Bench.image_row(self, at: Size) -> Text {
     "virtual object for the next lens"
   } else {
     "real"
+  }
+}
+
+// If the unknown gap has no answer, this bench has it at its widest, and `narrowest` has it at 0.
+fn Bench.image_row(self, at: Size, narrowest: Bench?) -> Text {
+  lens = @parts[at]
+  :at(from_object, magnification) = @image_after(at + 1) else return "{lens.name()} infinity"
+
+  position = @origin.plus(from_object)
+  var kind = @kind(at, position)
+  if narrowest is some(other) and other.kind(at, position) != kind {
+    kind = "real if the gap is wide enough"
   }
 
   var row = "{lens.name()} {position.printed()} {signed(position.minus(lens.position))}"
@@ -130,13 +140,13 @@ fn Bench.lenses_among(self, first: Size, end: Size) -> List<Size> {
   List.filled_by(end - first, at => Size(first + at)).filter(at => @parts[at].part is :lens(_))
 }
 
-fn Bench.image_table(self, lenses: [Size]) -> Text {
+fn Bench.image_table(self, lenses: [Size], narrowest: Bench? = none) -> Text {
   if lenses.is_empty() { return "There's no lens, so there's no image.\n" }
 
   height = if @height is none { "" } else { " Height" }
   scale = if @is_object_distant { "Combined f" } else { "Magnification" }
   var text = "Lens Image at From lens {scale}{height} Kind\n"
-  for at in lenses { text.add("{@image_row(at)}\n") }
+  for at in lenses { text.add("{@image_row(at, narrowest)}\n") }
   text
 }
 
@@ -352,8 +362,7 @@ fn Puzzle.is_image_fixed(self, lens: Size) -> Bool {
   [1, 2, 7].all(gap => @at(number(gap)).image_after(lens + 1).is_same(closed))
 }
 
-// Has every lens that stays put, unless the unknown gap changes its image. The next lens is put as
-// far off as it can be.
+// Has every lens that stays put, unless the unknown gap changes its image.
 fn Puzzle.no_answer(self, would_focus: Bool) -> Text {
   too_long = @room().map(most => ", or more than {most.printed()} mm") else ""
   reason = if would_focus { ": it would have to be negative{too_long}" } else { "" }
@@ -362,7 +371,7 @@ fn Puzzle.no_answer(self, would_focus: Bool) -> Text {
   widest = @at(@widest_gap())
   before = widest.lenses_among(0, @first)
   if not before.is_empty() {
-    text.add("\nBefore the unknown gap:\n{widest.image_table(before)}")
+    text.add("\nBefore the unknown gap:\n{widest.image_table(before, @closed)}")
   }
 
   after = widest.lenses_among(@end, widest.parts.size).filter(lens => @is_image_fixed(lens))
