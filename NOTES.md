@@ -36,7 +36,7 @@ None.
 - An image at infinity has no size, and the lenses after it are traced as usual.
 - An image that the light would only reach after the next lens is called a "virtual object for the next lens", and one that's exactly at its own lens is "on the lens". Openings and the screen don't change an image's kind.
 - The opening that limits the light is the aperture stop: the one that passes the narrowest cone from the object's foot, or the narrowest parallel beam from a distant object. `A12` is 12 mm in diameter.
-- Lenses and the screen are taken to be wide enough never to limit the light. Nor does an opening that's exactly at the object or at an image. Openings that tie are all named.
+- Openings that tie for limiting the light are all named.
 - Each opening that's exactly at the object or at an image gets a field stop line, in the layout's order, whatever its size or the object's. It's judged at the exact gap, and named as in the `Rail` line. These lines come right after the one about the limiting opening, and a report without that one has none. An opening where an image only seems to be, or where a lens keeps one from forming, can limit the light, so it isn't a field stop.
 - `S@inf` is in focus exactly when the last image is at infinity. Otherwise its line gives that image's rail position.
 - Only a layout with `inf` gets these lines, in this order, after those about the openings, for each answer or example gap:

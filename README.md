@@ -66,7 +66,9 @@ Gaps are shown to 0.001 mm. An answer that's marked "(rounded)" gets this line, 
 
     The screen is in focus at the exact gap.
 
-Its images are for the exact gap as well, so the rounded layout that's printed may be out of focus: by 10 mm for `O ? L+10 2000 S`. If you're told just `The screen is in focus.`, the printed layout is exactly in focus.
+Its images are for the exact gap as well, so the rounded layout that's printed may be out of focus: by 10 mm for `O ? L+10 2000 S`. If you're told just `The screen is in focus.`, the printed layout is exactly in focus. A screen that misses the image by less than 0.0005 mm is `in focus, to the nearest 0.001 mm`. `S@inf` has no such allowance.
+
+Lenses are taken to be wide enough for any light, and so is the screen. If a lens's rim may matter, write it as an opening.
 
 An opening that's exactly at the object or at an image can't limit the light, but it can hide part of what you see. Each gets its own line, whatever its size, after the one about the limiting opening. For `O20 150 L+100 300 A1 0 S`:
 

@@ -97,6 +97,10 @@ expect report("O 150 L+100 299.999 S").ends_with("the last image is 0.001 mm bey
 expect report("O 100 L+100 50 S").ends_with("out of focus: the last image is at infinity.\n")
 expect report("O 100 S").ends_with("out of focus: the object is 100 mm before it.\n")
 
+// The image is at 0.0045, and a miss of 0.0005 mm is too much to be allowed for.
+expect report("O 0.003 L+0.001 0.001 S").ends_with("the last image is 0.001 mm beyond it.\n")
+expect report("O 0.003 L+0.001 0.002 S").ends_with("the last image is 0.001 mm before it.\n")
+
 expect report("O 100 L+100 S@inf").ends_with("The screen is in focus.\n")
 expect report("O 99.999 L+100 S@inf").ends_with("is at -9999800.001, not at infinity.\n")
 expect report("O@inf L+100 500 A5 S@inf").ends_with("is at 100, not at infinity.\n")
