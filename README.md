@@ -129,10 +129,12 @@ Images and openings
 - Images are worked out at the exact gap, never the rounded one.
 - Each image's position and magnification, whether it's at infinity, and the angular magnification are what the thin-lens equation gives. For a distant object, so is the number behind `Combined f`. For an answer that had to be rounded, this is only tested.
 - The limiting openings are just those that pass the narrowest cone or beam from the object's foot, ties included. There's always one, unless every opening is at the object or at an image.
+- An opening counts as a field stop just when the light meets it at the object or at an image, as the thin-lens equation places them. For an answer that had to be rounded, this is only tested. So is giving each one its line.
 - A beam along the axis that's as wide as `Beam in`, before rounding, gets through every opening, and no wider one does. If it leaves parallel, its width in over its width out is the angular magnification's size.
 
 Marks
 - The part after the `?` goes to the nearest mark that keeps the parts in order, or the higher one in a tie. No mark is given only if none fits. The parts that slide with it keep their gaps, and no others move.
+- If a mark is strictly nearer than the one that's used, it's found, and it would put the parts out of order. There's never a second, and none is found otherwise. Printing its line is only tested.
 - The last image at a mark is where the thin-lens equation puts it for the layout that's shown there, even if the answer was rounded.
 
 Arithmetic
@@ -142,10 +144,10 @@ The proofs stop at the numbers. Reading a length or a part from its word is only
 
 **Tested,** by examples, and by comparing whole reports, digit for digit, with a separate textbook model on generated benches:
 - Every printed number, and how many places it has.
-- Each image's height, its kind and which way up it is, the line that names the limiting opening, and the line about the screen.
+- Each image's height, its kind and which way up it is, the lines that name the limiting opening and the field stops, and the line about the screen.
 - `Combined f`, a near object's `Beam out`, and which reports get the beam and angular magnification lines.
-- Which answers are marked "(rounded)", and which way a half is rounded.
-- The rest of the report when no gap, or every gap, is in focus, including which images it can still give.
+- Which answers are marked "(rounded)", and which way a half is rounded. Each `Rail` line above a plain `The screen is in focus.` is typed back in, and has to get that same line.
+- The rest of the report when no gap, or every gap, is in focus, including which images it can still give. With no answer, a gap of 0, the widest gap and one between are typed in, and each image's kind has to hold for all three, or say that it depends on the gap.
 - The lines that `--marks` adds, and which reports get them. Each bench is also run without marks, and has to get the same report apart from those lines. Each `Nearest mark` layout is typed back in, and has to get the same verdict on its screen.
 
 Those benches have a `?` in each place or none, answers with square roots, held parts, object heights, objects away from 0, either end or both at infinity, fractions of a millimeter and huge lengths. Other tests cover reading and printing a line, that `Gaps` and `Rail` lines type back in as the same layout, that a good line is accepted, and the reason that a mistyped one is given.

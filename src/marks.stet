@@ -26,6 +26,12 @@ pub fn nearest(closed: Rail, slide: Slide, gap: Surd, pitch: Pitch) -> Choice? {
       and marked.with_gap(none, 0) == closed.with_gap(slide, chosen)
   }
 
+  // A nearer mark is never passed over in silence, and none is named that isn't nearer.
+  claim if result is some(Choice { marked, passed_over }) {
+    chosen = marked.mounts[slide.first].position.value() - closed_at
+    names_nearer_mark(passed_over, chosen, gap, closed_at, closed.room(slide), pitch)
+  }
+
   claim if result is none { no_mark_fits(closed_at, closed.room(slide), pitch) }
 
   start = closed.mounts[slide.first].position
@@ -57,6 +63,33 @@ spec fn is_best(chosen: Int, exact: Surd, start: Int, room: Distance?, pitch: Pi
   }
 }
 
+// Whether `exact` is strictly on `other`'s side of the point halfway from `chosen`.
+spec fn is_nearer(exact: Surd, other: Int, chosen: Int) -> Bool {
+  past_halfway = exact.excess_over_halves(chosen + other)
+  (other < chosen and past_halfway < 0) or (other > chosen and past_halfway > 0)
+}
+
+// Whether the marks that are nearer than the one that `chosen` reaches are just `named`, and that
+// one is on the rail but doesn't fit.
+spec fn names_nearer_mark(
+  named: Length?,
+  chosen: Int,
+  exact: Surd,
+  start: Int,
+  room: Distance?,
+  pitch: Pitch,
+) -> Bool {
+  (if named is some(mark) {
+    mark.value() >= 0 and not fits(mark.value() - start, room)
+  } else {
+    true
+  })
+    and every position: Length {
+      (is_mark(position.value(), pitch) and is_nearer(exact, position.value() - start, chosen))
+        == (named is some(mark) and mark.value() == position.value())
+    }
+}
+
 spec fn no_mark_fits(start: Int, room: Distance?, pitch: Pitch) -> Bool {
   every position: Length {
     not (is_mark(position.value(), pitch) and fits(position.value() - start, room))
@@ -68,6 +101,10 @@ fn best_gap(exact: Surd, start: Distance, room: Distance?, pitch: Pitch) -> (Dis
   proved require focus.is_possible(exact, room)
   claim if result is some((chosen, _)) {
     is_best(chosen.value(), exact, start.value(), room, pitch)
+  }
+
+  claim if result is some((chosen, passed_over)) {
+    names_nearer_mark(passed_over, chosen.value(), exact, start.value(), room, pitch)
   }
 
   claim if result is none { no_mark_fits(start.value(), room, pitch) }
@@ -93,6 +130,14 @@ fn best_gap(exact: Surd, start: Distance, room: Distance?, pitch: Pitch) -> (Dis
   }
 
   is_passed_over = past_halfway != 0 and best.compare(nearer) != 0
+  prove every position: Length {
+    other = position.value() - start.value()
+    (is_mark(position.value(), pitch) and is_nearer(exact, other, best.value()))
+      == (is_passed_over and other == nearer.value())
+  } by {
+    surd.floor_bounds_halves(exact, below.value(), best.value() + position.value() - start.value())
+  }
+
   (best, if is_passed_over { some(start.add(nearer)) } else { none })
 }
 
@@ -100,8 +145,11 @@ fn last_mark_up_to(position: Length, pitch: Pitch) -> Length {
   spec step = pitch.value()
   claim result.value() <= position.value() < result.value() + step
   claim is_mark(result.value(), pitch) and is_mark(result.value() + step, pitch)
+
+  // Every other mark is at least a step from those two.
   claim every other: Length {
-    if result.value() < other.value() < result.value() + step { not is_mark(other.value(), pitch) }
+    offset = other.value() - result.value()
+    if -step < offset < 2 * step and is_mark(other.value(), pitch) { offset == 0 or offset == step }
   }
 
   passed = position.div_rem_floor(pitch) else panic("a pitch is positive")

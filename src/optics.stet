@@ -209,7 +209,34 @@ pub fn aperture_stops(stations: [Station]) -> List<Station> {
 
 // Whether this is an opening that's exactly at the object or at an image.
 pub fn Station.is_field_stop(self) -> Bool {
+  // No opening is overlooked: it's either weighed as the aperture stop, or it's a field stop.
+  claim result == (@mount.part is :opening(_) and not @can_cut_light())
+
   @mount.part is :opening(_) and @ray.height.sign() == 0
+}
+
+// The field stops are just the openings where the textbook has the object or an image, if the
+// unknown gap is a whole number of micrometers.
+pub proof fn field_stop_is_at_image(
+  station: Station,
+  traced: Ray,
+  gap: Surd,
+  micrometers: Length,
+  textbook: thin_lens.Image,
+) {
+  spec beam = traced.beam(micrometers)
+
+  require traced.gives(gap, station.ray), gap.is_exactly(micrometers), beam.shows(textbook)
+
+  claim station.is_field_stop()
+    == (station.mount.part is :opening(_)
+      and textbook is :at(position, _)
+      and position.top == beam.position * position.bottom)
+
+  height = station.ray.height.value()
+  ray.crossing_is_beam(traced, gap, micrometers, station.ray)
+  exact.same_fraction(height, height, beam.height, beam.scale)
+  thin_lens.no_height_is_focus(beam, textbook)
 }
 
 // Whether light that's `width` times as wide as the traced ray is high gets through this part.
