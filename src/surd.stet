@@ -270,7 +270,7 @@ pub proof fn floor_bounds_halves(number: Surd, floor: Int, halves: Int) {
 
   // Count the floor and the next whole number in halves, and work outward from each.
   halves_agree(number, floor)
-  halves_agree(number, floor + 1)
+  halves_agree(number, floor + 1)  // The prover can find this one by itself.
   excess_over_halves_falls(number, halves, 2 * floor)
   excess_over_halves_falls(number, 2 * (floor + 1), halves)
 }
