@@ -38,6 +38,9 @@ expect_exit 0 "$PROGRAM" "O $(repeat 300 '200 L+100 200 A5 ') ? L+100 S@120500"
 expect_line '? = 138.197 mm (rounded)'
 expect_line '? = 361.803 mm (rounded)'
 expect_line 'No opening limits the light.'
+expect_line 'A5@120000 is a field stop: it can crop the view, but not dim it.'
+[ "$(grep -c 'is a field stop' out)" = 600 ] || { echo "expected 300 field stops for each answer"; exit 1; }
+expect_line 'The screen is in focus at the exact gap.'
 
 # Nor over 300 telescopes in a row, each of which turns the view over and keeps the beam's width.
 telescopes=$(repeat 300 '0 L+100 200 L+100 ')
@@ -55,3 +58,11 @@ expect_line "There, the screen is out of focus: the last image is 1$zeros mm bef
 expect_exit 0 "$PROGRAM" --marks 1 "O $(repeat 300 '200 L+100 200 A5 ') ? L+100 S@120500"
 expect_line 'There, the screen is out of focus: the last image is 1.158 mm beyond it.'
 expect_line 'There, the screen is out of focus: the last image is 0.168 mm beyond it.'
+
+expect_exit 0 "$PROGRAM" --marks "8$zeros" "O 3$zeros L+2$zeros 6$zeros A5 ? S"
+expect_line "The mark at 8$zeros is nearer, but would push one part past another."
+
+# With no answer, only the last of many images depends on the gap.
+expect_exit 1 "$PROGRAM" "O $(repeat 300 '200 L+100 200 A5 ') 150 L+100 ? L+50 50 S"
+[ "$(grep -c ', real$' out)" = 300 ] || { echo "expected 300 real images"; exit 1; }
+grep -q '^L+100@120150 .*, real if the gap is wide enough$' out
