@@ -75,7 +75,7 @@ An opening that's exactly at the object or at an image can't limit the light, bu
     No opening limits the light.
     A1@450 is a field stop: it can crop the view, but not dim it.
 
-If no gap brings the screen into focus, the report still lists the images that it can. The last one before the `?` is `real if the gap is wide enough` when the next lens catches its light first at some gaps that fit, but not at others. In `O 150 L+100 ? L+50 50 S`, a card finds the image at 450 only if the gap is 300 mm or more.
+If no gap brings the screen into focus, the report still lists the images that it can. The last one before the `?` is `real if the gap is wide enough` when the next lens catches its light first at some gaps that fit, but not at others. In `O 150 L+100 ? L+50 50 S`, a card finds the image at 450 only if the gap is 300 mm or more. Such a report names no limiting opening and no field stop if any opening comes after the `?`.
 
 ## Rail marks
 
