@@ -58,7 +58,7 @@ With an end at infinity, a line can be a telescope, a beam expander, a collimato
     Angular magnification: -4 (inverted).
     The screen is in focus.
 
-`Combined f` is the effective focal length of all the lenses so far. `Beam in` is the widest parallel beam that gets through, and `Beam out` is how wide the light is when it leaves parallel. A near object's angular magnification compares it with itself seen from 250 mm.
+For a distant object, the table has `Combined f` in place of `Magnification`. That's the effective focal length of all the lenses so far. `Beam in` is the widest parallel beam that gets through, and `Beam out` is how wide the light is when it leaves parallel. A near object's angular magnification compares it with itself seen from 250 mm.
 
 ## Reading a report
 
@@ -68,7 +68,7 @@ Gaps are shown to 0.001 mm. An answer that's marked "(rounded)" gets this line, 
 
 Its images are for the exact gap as well, so the rounded layout that's printed may be out of focus: by 10 mm for `O ? L+10 2000 S`. If you're told just `The screen is in focus.`, the printed layout is exactly in focus. A screen that misses the image by less than 0.0005 mm is `in focus, to the nearest 0.001 mm`. `S@inf` has no such allowance.
 
-Lenses are taken to be wide enough for any light, and so is the screen. If a lens's rim may matter, write it as an opening.
+The opening that limits the light is the aperture stop: the one that passes the narrowest cone from the object's foot, or the narrowest parallel beam from a distant object. Openings that tie are all named. Lenses are taken to be wide enough for any light, and so is the screen. If a lens's rim may matter, write it as an opening.
 
 An opening that's exactly at the object or at an image can't limit the light, but it can hide part of what you see. Each gets its own line, whatever its size, after the one about the limiting opening. For `O20 150 L+100 300 A1 0 S`:
 
@@ -79,7 +79,7 @@ If no gap brings the screen into focus, the report still lists the images that i
 
 ## Rail marks
 
-For a rail with a mark every N millimeters from 0, `--marks N` says which mark to use for each solved answer, and what that costs in focus:
+For a rail with a mark every N millimeters from its 0, wherever the object is, `--marks N` says which mark to use for each solved answer, and what that costs in focus:
 
     $ out/bench --marks 10 'O 150 L+50 ? S'
     One gap brings the screen into focus.
