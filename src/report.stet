@@ -2,6 +2,7 @@
 
 import big { Integer }
 import unicode
+import ./figures { extent_text, size_text }
 import ./focus
 import ./layout { Layout, Object }
 import ./length { Length }
@@ -12,23 +13,7 @@ import ./ray { Crossing, Ray }
 import ./surd { Surd }
 import ./thin_lens
 
-const significant_digits = 3
 const microradians_per_radian = 1_000_000
-
-// A tiny image is given more decimal places than usual, so that it isn't shown as having no size.
-fn size_text(size: Surd) -> Text {
-  inverse = Surd.of(Integer.from_int(1)).div(size.abs()) else panic("an image has a size")
-
-  // The size's first digit is as many places after the point as its inverse has digits before it.
-  decimals = max(length.places, inverse.floor().decimal().size + significant_digits - 1)
-  units = size.mul(Surd.of(Integer.from_int(10).pow(decimals))).rounded()
-  length.decimal_text(units, decimals)
-}
-
-// Takes micrometers, and writes millimeters.
-fn extent_text(extent: Surd) -> Text {
-  size_text(extent.mul(Surd.fraction(Integer.from_int(1), Integer.from_int(10).pow(length.places))))
-}
 
 fn scale_text(magnification: Surd, object: Object) -> Text {
   if not object.is_distant() { return size_text(magnification) }

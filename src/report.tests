@@ -70,24 +70,6 @@ test at_mark {
 
 expect at_mark("O 130 A9 ? L+100 A9@145 S@500", "25") == "No mark keeps the parts in order."
 
-// A size has three places, and more only if three significant digits need them.
-fn size(numerator: Int, denominator: Int) -> Text {
-  size_text(Surd.fraction(Integer.from_int(numerator), Integer.from_int(denominator)))
-}
-
-test size {
-  123_456, 1000     => "123.456"
-  12_345, 10_000    => "1.235"
-  -1005, 10_000     => "-0.101"
-  1004, 10_000      => "0.1"
-  1, 10             => "0.1"
-  9994, 100_000     => "0.0999"
-  9995, 100_000     => "0.1"
-  1004, 100_000     => "0.01"
-  1005, 100_000     => "0.0101"
-  -9994, 10_000_000 => "-0.000999"
-}
-
 expect row("O 530 L+50", "L+") == "L+50@530 585.208 +55.208 -0.104 inverted, real"
 expect row("O0.1 530 L+50", "L+") == "L+50@530 585.208 +55.208 -0.104 0.0104 inverted, real"
 
