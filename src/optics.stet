@@ -1,4 +1,4 @@
-// What the traced ray shows once every gap is known.
+// What the traced ray shows at a given gap: the images, the stops and the width of the light.
 
 part proofs/optics
 
@@ -6,7 +6,7 @@ import big { Integer }
 import ./exact { Exact }
 import ./layout { Object }
 import ./length { Length }
-import ./rail { Mount }
+import ./rail { Mount, Rail, Slide }
 import ./ray { Crossing, Ray }
 import ./surd { Surd }
 import ./thin_lens
@@ -14,8 +14,21 @@ import ./thin_lens
 // A near object is compared with itself seen from this far off.
 pub const near_point_micrometers = 250_000
 
+const microradians_per_radian = 1_000_000
+
 // A part, and the ray as it leaves it.
 pub data Station { mount: Mount, ray: Crossing }
+
+pub fn stations_of(mounts: [Mount], rays: [Ray], gap: Surd) -> List<Station> {
+  claim result.size == mounts.size and have_one_root(result)
+  claim every at, station in result {
+    station.mount == mounts[at]
+      and rays[at].gives(gap, station.ray)
+      and station.ray.height.value().has_radicand(gap.radicand.value())
+  }
+
+  List.filled_by(mounts.size, at => Station { mount: mounts[at], ray: rays[at].at(gap) })
+}
 
 pub type Kind =
   | real
@@ -29,10 +42,25 @@ pub data Span { nearest: Surd, farthest: Surd? }
 
 fn Station.span(self) -> Span { Span { nearest: @ray.position, farthest: @ray.position } }
 
+// Returns where the first lens after the unknown gap can be, if there is such a lens.
+pub fn next_lens_span(closed: Rail, slide: Slide) -> Span? {
+  at = slide.first + try closed.mounts[slide.first..].find_where(mount => mount.part is :lens(_))
+  nearest = Surd.of(closed.mounts[at].position)
+  room = closed.room(slide) else return Span { nearest, farthest: none }
+  Span { nearest, farthest: Surd.of(closed.moved(slide, room).mounts[at].position) }
+}
+
 // The distance is from the lens, and the magnification is from the object, through every lens so
 // far. That's negative if the image is inverted. For a distant object, it's the image's height for
 // each radian, which is minus the combined focal length.
 pub data Finite { position: Surd, distance: Surd, magnification: Surd, kind: Kind }
+
+// Returns none unless the object has a size. It's positive, whichever way up the image is.
+pub fn Finite.height(self, object: Object) -> Surd? {
+  size = try object.size
+  unit = Integer.from_int(if object.is_distant() { microradians_per_radian } else { 1 })
+  Surd.fraction(size, unit).mul(@magnification.abs())
+}
 
 pub type Image = finite(Finite) | at_infinity
 

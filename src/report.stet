@@ -13,19 +13,12 @@ import ./ray { Crossing, Ray }
 import ./surd { Surd }
 import ./thin_lens
 
-const microradians_per_radian = 1_000_000
-
 fn scale_text(magnification: Surd, object: Object) -> Text {
   if not object.is_distant() { return size_text(magnification) }
 
   combined_focal_length = magnification.neg()
   sign = if combined_focal_length.sign() > 0 { "+" } else { "" }
   "{sign}{extent_text(combined_focal_length)}"
-}
-
-fn height_text(size: Length, magnification: Surd, object: Object) -> Text {
-  unit = Integer.from_int(if object.is_distant() { microradians_per_radian } else { 1 })
-  extent_text(Surd.fraction(size, unit).mul(magnification.abs()))
 }
 
 fn way_up(magnification: Surd) -> Str {
@@ -47,7 +40,7 @@ fn finite_cells(image: Finite, object: Object) -> List<Text> {
     scale_text(image.magnification, object),
   ]
 
-  if object.size is some(size) { cells.push(height_text(size, image.magnification, object)) }
+  if image.height(object) is some(height) { cells.push(extent_text(height)) }
   cells + ["{way_up(image.magnification)}, {kind_text(image.kind)}"]
 }
 
@@ -72,17 +65,6 @@ fn image_table(stations: [Station], object: Object, further_lens: Span? = none) 
   var rows: List<List<Text>> = [heading]
   for (lens, image) in images { rows.push(image_row(lens, image, object)) }
   unicode.format_table(rows, alignments)
-}
-
-fn stations_of(mounts: [Mount], rays: [Ray], gap: Surd) -> List<Station> {
-  claim result.size == mounts.size and optics.have_one_root(result)
-  claim every at, station in result {
-    station.mount == mounts[at]
-      and rays[at].gives(gap, station.ray)
-      and station.ray.height.value().has_radicand(gap.radicand.value())
-  }
-
-  List.filled_by(mounts.size, at => Station { mount: mounts[at], ray: rays[at].at(gap) })
 }
 
 fn stop_line(stops: [Station]) -> Text {
@@ -153,7 +135,7 @@ fn needs_rounding(gap: Surd) -> Bool { gap.compare(gap.floor()) != 0 }
 
 // The rail may have been rounded, but what's said of the light comes from the exact `gap`.
 fn describe(rail: Rail, rays: [Ray], gap: Surd) -> Text {
-  stations = stations_of(rail.mounts, rays, gap)
+  stations = optics.stations_of(rail.mounts, rays, gap)
   stops = optics.aperture_stops(stations)
   last = stations.last() else panic("a layout has a part")
   gaps = rail.as_gaps()
@@ -187,7 +169,7 @@ fn describe_answers(closed: Rail, slide: Slide, rays: [Ray], gaps: [Surd], pitch
   proved require slide.first < closed.mounts.size
 
   // The light is described at an exact answer, and never at its rounding.
-  claim before stations_of(_, _, used) { gaps.has(used) }
+  claim before optics.stations_of(_, _, used) { gaps.has(used) }
 
   // A mark is chosen for an exact answer too.
   claim before marks.nearest(_, _, used, apart) { gaps.has(used) and pitch == some(apart) }
@@ -222,21 +204,13 @@ fn describe_every_gap(closed: Rail, slide: Slide, rays: [Ray]) -> Text {
   "Every gap {range} brings the screen into focus.\n\n{example}"
 }
 
-// Returns where the first lens after the unknown gap can be, if there is such a lens.
-fn next_lens_span(slide: Slide, closed: Rail) -> Span? {
-  at = slide.first + try closed.mounts[slide.first..].find_where(mount => mount.part is :lens(_))
-  nearest = Surd.of(closed.mounts[at].position)
-  room = closed.room(slide) else return Span { nearest, farthest: none }
-  Span { nearest, farthest: Surd.of(closed.moved(slide, room).mounts[at].position) }
-}
-
 // Says what's known without the unknown gap, which often shows why it has no answer.
 fn describe_unsolved(slide: Slide, closed: Rail, rays: [Ray]) -> Text {
-  stations = stations_of(closed.mounts, rays, no_gap())
+  stations = optics.stations_of(closed.mounts, rays, no_gap())
   (earlier, held) = (stations[..slide.first], stations[slide.end..])
   var text = ""
   if has_lens(earlier) {
-    images = image_table(earlier, closed.object, next_lens_span(slide, closed))
+    images = image_table(earlier, closed.object, optics.next_lens_span(closed, slide))
     text.add("\nBefore the unknown gap:\n{images}")
   }
 
@@ -267,7 +241,7 @@ pub fn Report.of(layout: Layout, pitch: Pitch? = none) -> Report {
   }
 
   // Whatever is said of the light comes from the trace of this layout.
-  claim before stations_of(_, rays, _) {
+  claim before optics.stations_of(_, rays, _) {
     every gap: Length {
       every at, traced in rays { traced.leaves(layout.with_gap(gap.value()), at, gap) }
     }
