@@ -108,7 +108,7 @@ fn image_after(lens: Crossing, next_lens: Span?) -> Image {
 
 // Returns each lens, with the image that it forms. `further_lens` is where the first lens beyond
 // these stations can be.
-pub fn images(stations: [Station], further_lens: Span?) -> List<(Mount, Image)> {
+pub fn images(stations: [Station], further_lens: Span? = none) -> List<(Mount, Image)> {
   spec formers = stations.filter(station => station.mount.part is :lens(_))
   claim result.size == formers.size
   claim every at, lens in formers {

@@ -7,7 +7,7 @@ import ./focus
 import ./layout { Layout, Object }
 import ./length { Length }
 import ./marks { Choice, Pitch }
-import ./optics { Finite, Image, Kind, Span, Station }
+import ./optics { Finite, Image, Kind, Station }
 import ./rail { Mount, Rail, Slide, slide_follows_layout }
 import ./ray { Crossing, Ray }
 import ./surd { Surd }
@@ -52,8 +52,7 @@ fn image_row(lens: Mount, image: Image, object: Object) -> List<Text> {
   }
 }
 
-fn image_table(stations: [Station], object: Object, further_lens: Span? = none) -> Text {
-  images = optics.images(stations, further_lens)
+fn image_table(images: [(Mount, Image)], object: Object) -> Text {
   if images.is_empty() { return "There's no lens, so there's no image.\n" }
 
   scale = if object.is_distant() { "Combined f" } else { "Magnification" }
@@ -104,31 +103,36 @@ fn beam_lines(object: Object, stops: [Station], last: Crossing) -> Text {
   "{text}Angular magnification: {size_text(power)} ({way_up(power)}){basis}.\n"
 }
 
-fn has_lens(stations: [Station]) -> Bool { stations.any(station => station.mount.part is :lens(_)) }
-
-// With no lens, the light comes straight from the object.
-fn near_screen_state(screen: Crossing, has_image: Bool) -> Text {
+// Returns none if the screen is exactly in focus. With no lens, the light comes straight from the
+// object.
+fn near_screen_miss(shown: Layout, screen: Crossing) -> Text? {
   distance = screen.distance_to_axis() else return "out of focus: the last image is at infinity"
-  if distance.sign() == 0 { return "in focus" }
+  if distance.sign() == 0 { return none }
 
-  shown = distance.rounded()
-  if shown.is_zero() { return "in focus, to the nearest 0.001 mm" }
+  rounded = distance.rounded()
+  if rounded.is_zero() { return "in focus, to the nearest 0.001 mm" }
 
-  side = if shown.negative { "before" } else { "beyond" }
-  source = if has_image { "the last image" } else { "the object" }
-  "out of focus: {source} is {length.text(shown.abs())} mm {side} it"
+  side = if rounded.negative { "before" } else { "beyond" }
+  source = if shown.has_lens() { "the last image" } else { "the object" }
+  "out of focus: {source} is {length.text(rounded.abs())} mm {side} it"
 }
 
-fn distant_screen_state(last: Crossing) -> Text {
-  distance = last.distance_to_axis() else return "in focus"
+fn distant_screen_miss(last: Crossing) -> Text? {
+  distance = try last.distance_to_axis()
   position = length.text(last.position.add(distance).rounded())
   "out of focus: the last image is at {position}, not at infinity"
 }
 
-// Finishes the sentence "The screen is". `last` is the ray as it leaves the rail's last mount.
-fn screen_state(rail: Rail, last: Crossing) -> Text {
-  if rail.has_distant_screen { return distant_screen_state(last) }
-  near_screen_state(last, rail.mounts.any(mount => mount.part is :lens(_)))
+// Finishes the sentence "The screen is". `last` is the ray as it leaves the layout's last part, at
+// the exact gap if the layout `is_rounded`.
+fn screen_state(shown: Layout, last: Crossing, is_rounded: Bool = false) -> Text {
+  miss = if shown.has_distant_screen {
+    distant_screen_miss(last)
+  } else {
+    near_screen_miss(shown, last)
+  }
+
+  miss else if is_rounded { "in focus at the exact gap" } else { "in focus" }
 }
 
 fn needs_rounding(gap: Surd) -> Bool { gap.compare(gap.floor()) != 0 }
@@ -140,11 +144,11 @@ fn describe(rail: Rail, rays: [Ray], gap: Surd) -> Text {
   last = stations.last() else panic("a layout has a part")
   gaps = rail.as_gaps()
   var text = "Gaps: {gaps.text()}\nRail: {rail.as_positions().text()}\n\n"
-  text.add("{image_table(stations, rail.object)}\n{opening_lines(stations, stops)}")
+  text.add(image_table(optics.images(stations), rail.object))
+  text.add("\n{opening_lines(stations, stops)}")
   if gaps.has_infinity() { text.add(beam_lines(rail.object, stops, last.ray)) }
   if rail.has_distant_screen or last.mount.part is :screen {
-    basis = if needs_rounding(gap) { " at the exact gap" } else { "" }
-    text.add("The screen is {screen_state(rail, last.ray)}{basis}.\n")
+    text.add("The screen is {screen_state(gaps, last.ray, needs_rounding(gap))}.\n")
   }
 
   text
@@ -152,14 +156,15 @@ fn describe(rail: Rail, rays: [Ray], gap: Surd) -> Text {
 
 fn describe_mark(choice: Choice) -> Text {
   // What's said of the screen comes from the textbook's last image for the layout that's shown.
-  claim before screen_state(described, last) {
-    described == choice.marked and last.ends(choice.marked.with_gap(none, 0))
+  claim before screen_state(described, last, _) {
+    described == choice.marked.as_positions() and last.ends(choice.marked.with_gap(none, 0))
   }
 
   claim before Rail.as_positions(shown) { shown == choice.marked }
 
-  state = screen_state(choice.marked, ray.last_crossing(choice.marked))
-  text = "Nearest mark: {choice.marked.as_positions().text()}\nThere, the screen is {state}.\n"
+  positions = choice.marked.as_positions()
+  state = screen_state(positions, ray.last_crossing(choice.marked))
+  text = "Nearest mark: {positions.text()}\nThere, the screen is {state}.\n"
   nearer = choice.passed_over else return text
   "{text}The mark at {length.text(nearer)} is nearer, but would push one part past another.\n"
 }
@@ -209,14 +214,17 @@ fn describe_unsolved(slide: Slide, closed: Rail, rays: [Ray]) -> Text {
   stations = optics.stations_of(closed.mounts, rays, no_gap())
   (earlier, held) = (stations[..slide.first], stations[slide.end..])
   var text = ""
-  if has_lens(earlier) {
-    images = image_table(earlier, closed.object, optics.next_lens_span(closed, slide))
-    text.add("\nBefore the unknown gap:\n{images}")
+  before = optics.images(earlier, optics.next_lens_span(closed, slide))
+  if not before.is_empty() {
+    text.add("\nBefore the unknown gap:\n{image_table(before, closed.object)}")
   }
 
   // The slide may leave the light as it is, as when it has only openings.
-  if has_lens(held) and rays[slide.end].is_fixed() {
-    text.add("\nAfter the unknown gap, however long it is:\n{image_table(held, closed.object)}")
+  if rays.get(slide.end) is some(beyond) and beyond.is_fixed() {
+    after = optics.images(held)
+    if not after.is_empty() {
+      text.add("\nAfter the unknown gap, however long it is:\n{image_table(after, closed.object)}")
+    }
   }
 
   if not closed.mounts[slide.first..].any(mount => mount.part is :opening(_)) {
