@@ -5,7 +5,7 @@ import unicode
 import ./figures { extent_text, size_text }
 import ./focus
 import ./layout { Layout, Object }
-import ./length { Length }
+import ./length { Distance, Length }
 import ./marks { Choice, Pitch }
 import ./optics { Finite, Image, Kind, Station }
 import ./rail { Mount, Rail, Slide, slide_follows_layout }
@@ -209,11 +209,18 @@ fn describe_every_gap(closed: Rail, slide: Slide, rays: [Ray]) -> Text {
   "Every gap {range} brings the screen into focus.\n\n{example}"
 }
 
+// `would_focus` is whether a gap that doesn't fit would bring the screen into focus.
+fn unsolved_heading(room: Distance?, would_focus: Bool) -> Text {
+  too_long = room.map(most => ", or more than {length.text(most)} mm") else ""
+  reason = if would_focus { ": it would have to be negative{too_long}" } else { "" }
+  "No gap brings the screen into focus{reason}.\n"
+}
+
 // Says what's known without the unknown gap, which often shows why it has no answer.
-fn describe_unsolved(slide: Slide, closed: Rail, rays: [Ray]) -> Text {
+fn describe_unsolved(closed: Rail, slide: Slide, rays: [Ray], would_focus: Bool) -> Text {
   stations = optics.stations_of(closed.mounts, rays, no_gap())
   (earlier, held) = (stations[..slide.first], stations[slide.end..])
-  var text = ""
+  var text = unsolved_heading(closed.room(slide), would_focus)
   before = optics.images(earlier, optics.next_lens_span(closed, slide))
   if not before.is_empty() {
     text.add("\nBefore the unknown gap:\n{image_table(before, closed.object)}")
@@ -303,7 +310,8 @@ pub fn Report.of(layout: Layout, pitch: Pitch? = none) -> Report {
   on_screen = rays.last() else panic("an unknown gap has a part after it")
   room = rail.room(slide)
   proof focus.no_blur_is_focus(on_screen, layout)
-  reason = match focus.solve(focus.blur_of(on_screen, rail.has_distant_screen), room) {
+  found = focus.solve(focus.blur_of(on_screen, rail.has_distant_screen), room)
+  match found {
     :gaps(gaps) => {
       prove every x: Length {
         every gap in gaps {
@@ -313,18 +321,12 @@ pub fn Report.of(layout: Layout, pitch: Pitch? = none) -> Report {
         focus.whole_root_is_answer(gap, x, on_screen, room, layout)
       }
 
-      return Report { text: describe_answers(rail, slide, rays, gaps, pitch) }
+      Report { text: describe_answers(rail, slide, rays, gaps, pitch) }
     }
-    :every_gap => return Report { text: describe_every_gap(rail, slide, rays) }
-    :no_fit => match room {
-      some(most) => ": it would have to be negative, or more than {length.text(most)} mm"
-      none => ": it would have to be negative"
+    :every_gap => Report { text: describe_every_gap(rail, slide, rays) }
+    :no_fit | :impossible => Report {
+      text: describe_unsolved(rail, slide, rays, found is :no_fit),
+      has_no_answer: true,
     }
-    :impossible => ""
-  }
-
-  Report {
-    text: "No gap brings the screen into focus{reason}.\n{describe_unsolved(slide, rail, rays)}",
-    has_no_answer: true,
   }
 }
