@@ -1,247 +1,15 @@
-// Words what's known about a layout.
+// Solves a layout, and chooses what its report says. The words are in wording.stet.
 
-import big { Integer }
-import unicode
-import ./figures { extent_text, size_text }
 import ./focus
-import ./layout { Layout, Object }
-import ./length { Distance, Length }
-import ./marks { Choice, Pitch }
-import ./optics { Finite, Image, Kind, Station }
-import ./rail { Mount, Rail, Slide, slide_follows_layout }
-import ./ray { Crossing, Ray }
+import ./layout { Layout }
+import ./length { Length }
+import ./marks { Pitch }
+import ./optics
+import ./rail { Rail, Slide, slide_follows_layout }
+import ./ray { Ray }
 import ./surd { Surd }
 import ./thin_lens
-
-fn scale_text(magnification: Surd, object: Object) -> Text {
-  if not object.is_distant() { return size_text(magnification) }
-
-  combined_focal_length = magnification.neg()
-  sign = if combined_focal_length.sign() > 0 { "+" } else { "" }
-  "{sign}{extent_text(combined_focal_length)}"
-}
-
-fn way_up(magnification: Surd) -> Str {
-  if magnification.sign() < 0 { "inverted" } else { "upright" }
-}
-
-table kind_text(kind: Kind) -> Str {
-  :real         => "real"
-  :virtual      => "virtual"
-  :on_lens      => "on the lens"
-  :intercepted  => "virtual object for the next lens"
-  :real_if_wide => "real if the gap is wide enough"
-}
-
-fn finite_cells(image: Finite, object: Object) -> List<Text> {
-  var cells: List<Text> = [
-    length.text(image.position.rounded()),
-    length.signed_text(image.distance.rounded()),
-    scale_text(image.magnification, object),
-  ]
-
-  if image.height(object) is some(height) { cells.push(extent_text(height)) }
-  cells + ["{way_up(image.magnification)}, {kind_text(image.kind)}"]
-}
-
-fn image_row(lens: Mount, image: Image, object: Object) -> List<Text> {
-  name: List<Text> = [lens.as_step().text()]
-  match image {
-    :finite(finite) => name + finite_cells(finite, object)
-    :at_infinity => name + ["infinity"]
-  }
-}
-
-fn image_table(images: [(Mount, Image)], object: Object) -> Text {
-  if images.is_empty() { return "There's no lens, so there's no image.\n" }
-
-  scale = if object.is_distant() { "Combined f" } else { "Magnification" }
-  var heading: List<Text> = ["Lens", "Image at", "From lens", scale]
-  if object.size is not none { heading.push("Height") }
-  alignments = List.filled_by(heading.size, at => if at == 0 { unicode.Align.left } else { :right })
-  heading.push("Kind")
-
-  var rows: List<List<Text>> = [heading]
-  for (lens, image) in images { rows.push(image_row(lens, image, object)) }
-  unicode.format_table(rows, alignments)
-}
-
-fn stop_line(stops: [Station]) -> Text {
-  names = stops.map(stop => stop.mount.as_step().text())
-  match names.size {
-    0 => "No opening limits the light.\n"
-    1 => "{names[0]} limits the light.\n"
-    else => "{names.join(" and ")} limit the light equally.\n"
-  }
-}
-
-fn opening_lines(stations: [Station], stops: [Station]) -> Text {
-  var text = stop_line(stops)
-  for station in stations {
-    if not station.is_field_stop() { continue }
-    name = station.mount.as_step().text()
-    text.add("{name} is a field stop: it can crop the view, but not dim it.\n")
-  }
-
-  text
-}
-
-// Stops that tie all pass the same light, so any one of them will do.
-fn beam_lines(object: Object, stops: [Station], last: Crossing) -> Text {
-  var text = ""
-  if object.is_distant() and stops.first() is some(stop) {
-    text.add("Beam in: {extent_text(optics.beam_in(stop))} mm wide.\n")
-  }
-
-  power = optics.angular_magnification(object, last) else return text
-  if stops.first() is some(stop) {
-    text.add("Beam out: {extent_text(optics.beam_out(stop, last))} mm wide.\n")
-  }
-
-  near_point = length.text(Integer.from_int(optics.near_point_micrometers))
-  basis = if object.is_distant() { "" } else { ", compared with the object at {near_point} mm" }
-  "{text}Angular magnification: {size_text(power)} ({way_up(power)}){basis}.\n"
-}
-
-// Returns none if the screen is exactly in focus. With no lens, the light comes straight from the
-// object.
-fn near_screen_miss(shown: Layout, screen: Crossing) -> Text? {
-  distance = screen.distance_to_axis() else return "out of focus: the last image is at infinity"
-  if distance.sign() == 0 { return none }
-
-  rounded = distance.rounded()
-  if rounded.is_zero() { return "in focus, to the nearest 0.001 mm" }
-
-  side = if rounded.negative { "before" } else { "beyond" }
-  source = if shown.has_lens() { "the last image" } else { "the object" }
-  "out of focus: {source} is {length.text(rounded.abs())} mm {side} it"
-}
-
-fn distant_screen_miss(last: Crossing) -> Text? {
-  distance = try last.distance_to_axis()
-  position = length.text(last.position.add(distance).rounded())
-  "out of focus: the last image is at {position}, not at infinity"
-}
-
-// Finishes the sentence "The screen is". `last` is the ray as it leaves the layout's last part, at
-// the exact gap if the layout `is_rounded`.
-fn screen_state(shown: Layout, last: Crossing, is_rounded: Bool = false) -> Text {
-  miss = if shown.has_distant_screen {
-    distant_screen_miss(last)
-  } else {
-    near_screen_miss(shown, last)
-  }
-
-  miss else if is_rounded { "in focus at the exact gap" } else { "in focus" }
-}
-
-fn needs_rounding(gap: Surd) -> Bool { gap.compare(gap.floor()) != 0 }
-
-// The rail may have been rounded, but what's said of the light comes from the exact `gap`.
-fn describe(rail: Rail, rays: [Ray], gap: Surd) -> Text {
-  stations = optics.stations_of(rail.mounts, rays, gap)
-  stops = optics.aperture_stops(stations)
-  last = stations.last() else panic("a layout has a part")
-  gaps = rail.as_gaps()
-  var text = "Gaps: {gaps.text()}\nRail: {rail.as_positions().text()}\n\n"
-  text.add(image_table(optics.images(stations), rail.object))
-  text.add("\n{opening_lines(stations, stops)}")
-  if gaps.has_infinity() { text.add(beam_lines(rail.object, stops, last.ray)) }
-  if rail.has_distant_screen or last.mount.part is :screen {
-    text.add("The screen is {screen_state(gaps, last.ray, needs_rounding(gap))}.\n")
-  }
-
-  text
-}
-
-fn describe_mark(choice: Choice) -> Text {
-  // What's said of the screen comes from the textbook's last image for the layout that's shown.
-  claim before screen_state(described, last, _) {
-    described == choice.marked.as_positions() and last.ends(choice.marked.with_gap(none, 0))
-  }
-
-  claim before Rail.as_positions(shown) { shown == choice.marked }
-
-  positions = choice.marked.as_positions()
-  state = screen_state(positions, ray.last_crossing(choice.marked))
-  text = "Nearest mark: {positions.text()}\nThere, the screen is {state}.\n"
-  nearer = choice.passed_over else return text
-  "{text}The mark at {length.text(nearer)} is nearer, but would push one part past another.\n"
-}
-
-fn describe_answers(closed: Rail, slide: Slide, rays: [Ray], gaps: [Surd], pitch: Pitch?) -> Text {
-  proved require every gap in gaps { focus.is_possible(gap, closed.room(slide)) }
-  proved require slide.first < closed.mounts.size
-
-  // The light is described at an exact answer, and never at its rounding.
-  claim before optics.stations_of(_, _, used) { gaps.has(used) }
-
-  // A mark is chosen for an exact answer too.
-  claim before marks.nearest(_, _, used, apart) { gaps.has(used) and pitch == some(apart) }
-  claim before describe_mark(choice) { last marks.nearest returned some(choice) }
-
-  count = if gaps.size == 1 { "One gap brings" } else { "Two gaps bring" }
-  var text = "{count} the screen into focus.\n"
-  for gap in gaps {
-    shown = focus.shown(gap, closed.room(slide))
-    rounding = if needs_rounding(gap) { " (rounded)" } else { "" }
-    text.add("\n? = {length.text(shown)} mm{rounding}\n")
-    text.add(describe(closed.moved(slide, shown), rays, gap))
-    if pitch is some(apart) {
-      text.add(match marks.nearest(closed, slide, gap, apart) {
-        some(choice) => describe_mark(choice)
-        none => "No mark keeps the parts in order.\n"
-      })
-    }
-  }
-
-  text
-}
-
-fn describe_every_gap(closed: Rail, slide: Slide, rays: [Ray]) -> Text {
-  range = if closed.room(slide) is some(most) {
-    "from 0 to {length.text(most)} mm"
-  } else {
-    "of 0 or more"
-  }
-
-  example = "For example, ? = 0 mm\n{describe(closed, rays, no_gap())}"
-  "Every gap {range} brings the screen into focus.\n\n{example}"
-}
-
-// `would_focus` is whether a gap that doesn't fit would bring the screen into focus.
-fn unsolved_heading(room: Distance?, would_focus: Bool) -> Text {
-  too_long = room.map(most => ", or more than {length.text(most)} mm") else ""
-  reason = if would_focus { ": it would have to be negative{too_long}" } else { "" }
-  "No gap brings the screen into focus{reason}.\n"
-}
-
-// Says what's known without the unknown gap, which often shows why it has no answer.
-fn describe_unsolved(closed: Rail, slide: Slide, rays: [Ray], would_focus: Bool) -> Text {
-  stations = optics.stations_of(closed.mounts, rays, no_gap())
-  (earlier, held) = (stations[..slide.first], stations[slide.end..])
-  var text = unsolved_heading(closed.room(slide), would_focus)
-  before = optics.images(earlier, optics.next_lens_span(closed, slide))
-  if not before.is_empty() {
-    text.add("\nBefore the unknown gap:\n{image_table(before, closed.object)}")
-  }
-
-  // The slide may leave the light as it is, as when it has only openings.
-  if rays.get(slide.end) is some(beyond) and beyond.is_fixed() {
-    after = optics.images(held)
-    if not after.is_empty() {
-      text.add("\nAfter the unknown gap, however long it is:\n{image_table(after, closed.object)}")
-    }
-  }
-
-  if not closed.mounts[slide.first..].any(mount => mount.part is :opening(_)) {
-    text.add("\n{opening_lines(earlier, optics.aperture_stops(earlier))}")
-  }
-
-  text
-}
-
-fn no_gap() -> Surd { Surd.of(Integer.from_int(0)) }
+import ./wording
 
 pub data Report { text: Text, has_no_answer: Bool = false }
 
@@ -252,7 +20,7 @@ pub fn Report.of(layout: Layout, pitch: Pitch? = none) -> Report {
   // A line is only refused if its parts are out of order, and its `?` is never passed over.
   claim succeeds == layout.has_room_for(0)
   claim if succeeds and Slide.of(layout) is not none and not result.has_no_answer {
-    describe_answers called or describe_every_gap called
+    describe_answers called or wording.describe_every_gap called
   }
 
   // Whatever is said of the light comes from the trace of this layout.
@@ -284,7 +52,7 @@ pub fn Report.of(layout: Layout, pitch: Pitch? = none) -> Report {
     }
   }
 
-  claim before describe_every_gap(_, _, _) {
+  claim before wording.describe_every_gap(_, _, _) {
     every gap: Length { thin_lens.is_in_focus(layout.with_gap(gap.value())) }
   }
 
@@ -304,7 +72,7 @@ pub fn Report.of(layout: Layout, pitch: Pitch? = none) -> Report {
   rail = Rail.of(layout)
   proof slide_follows_layout(layout, rail, Slide.of(layout))
   slide = Slide.of(layout)
-    else return Report { text: describe(rail, ray.follow(rail, none), no_gap()) }
+    else return Report { text: wording.describe(rail, ray.follow(rail, none), wording.no_gap()) }
 
   rays = ray.follow(rail, slide)
   on_screen = rays.last() else panic("an unknown gap has a part after it")
@@ -323,10 +91,37 @@ pub fn Report.of(layout: Layout, pitch: Pitch? = none) -> Report {
 
       Report { text: describe_answers(rail, slide, rays, gaps, pitch) }
     }
-    :every_gap => Report { text: describe_every_gap(rail, slide, rays) }
+    :every_gap => Report { text: wording.describe_every_gap(rail, slide, rays) }
     :no_fit | :impossible => Report {
-      text: describe_unsolved(rail, slide, rays, found is :no_fit),
+      text: wording.describe_unsolved(rail, slide, rays, found is :no_fit),
       has_no_answer: true,
     }
   }
+}
+
+fn describe_answers(closed: Rail, slide: Slide, rays: [Ray], gaps: [Surd], pitch: Pitch?) -> Text {
+  proved require every gap in gaps { focus.is_possible(gap, closed.room(slide)) }
+  proved require slide.first < closed.mounts.size
+
+  // The light is described at an exact answer, and never at its rounding.
+  claim before optics.stations_of(_, _, used) { gaps.has(used) }
+
+  // A mark is chosen for an exact answer too.
+  claim before marks.nearest(_, _, used, apart) { gaps.has(used) and pitch == some(apart) }
+  claim before wording.describe_mark(choice) { last marks.nearest returned some(choice) }
+
+  var text = wording.answers_heading(gaps.size)
+  for gap in gaps {
+    shown = focus.shown(gap, closed.room(slide))
+    text.add(wording.answer_line(gap, shown))
+    text.add(wording.describe(closed.moved(slide, shown), rays, gap))
+    if pitch is some(apart) {
+      text.add(match marks.nearest(closed, slide, gap, apart) {
+        some(choice) => wording.describe_mark(choice)
+        none => wording.no_mark_line
+      })
+    }
+  }
+
+  text
 }

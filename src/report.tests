@@ -1,3 +1,4 @@
+import ./length
 import ./shorthand
 import ./textbook { Lens }
 import ./textbook_number { Number, number }
