@@ -48,7 +48,7 @@ pub spec fn is_room_in(room: Distance?, layout: Layout) -> Bool {
   every gap: Length { is_within(gap, room) == layout.has_room_for(gap.value()) }
 }
 
-pub proof fn no_blur_is_focus(ray: Ray, layout: Layout) {
+proof fn no_blur_is_focus(ray: Ray, layout: Layout) {
   require is_on_screen(ray, layout)
   claim every gap: Length {
     (blur_of(ray, layout.has_distant_screen).value(gap) == 0)
@@ -62,6 +62,31 @@ pub proof fn no_blur_is_focus(ray: Ray, layout: Layout) {
 // Whether the gap fits in the layout, and the textbook puts the last image on the screen.
 pub spec fn is_answer(gap: Length, layout: Layout) -> Bool {
   layout.has_room_for(gap.value()) and thin_lens.is_in_focus(layout.with_gap(gap.value()))
+}
+
+// Whether each of these that's a whole number of micrometers is an answer.
+pub spec fn are_only_answers(gaps: [Surd], layout: Layout) -> Bool {
+  every x: Length {
+    every gap in gaps {
+      if gap.is_exactly(x) { is_answer(x, layout) }
+    }
+  }
+}
+
+pub spec fn include_every_answer(gaps: [Surd], layout: Layout) -> Bool {
+  every x: Length {
+    if is_answer(x, layout) {
+      any gap in gaps { gap.is_exactly(x) }
+    }
+  }
+}
+
+pub spec fn is_always_in_focus(layout: Layout) -> Bool {
+  every gap: Length { thin_lens.is_in_focus(layout.with_gap(gap.value())) }
+}
+
+pub spec fn has_no_answer(layout: Layout) -> Bool {
+  every gap: Length { not is_answer(gap, layout) }
 }
 
 fn fits(gap: Surd, room: Distance?) -> Bool {
@@ -118,7 +143,7 @@ pub fn solve(blur: Quadratic, room: Distance?) -> Focus {
 }
 
 // A solved gap that's a whole number of micrometers is an answer by the textbook.
-pub proof fn whole_root_is_answer(gap: Surd, x: Length, ray: Ray, room: Distance?, layout: Layout) {
+proof fn whole_root_is_answer(gap: Surd, x: Length, ray: Ray, room: Distance?, layout: Layout) {
   spec blur = blur_of(ray, layout.has_distant_screen)
 
   require is_on_screen(ray, layout), is_room_in(room, layout)
@@ -134,6 +159,29 @@ pub proof fn whole_root_is_answer(gap: Surd, x: Length, ray: Ray, room: Distance
   surd.whole_number_has_no_excess(gap, x)
   surd.excess_falls(gap, x.value(), 0)
   if room is some(most) { surd.excess_falls(gap, most.value(), x.value()) }
+}
+
+// What `solve` says of the layout's own equation is what the textbook says of the layout.
+pub proof fn verdict_is_textbooks(found: Focus, ray: Ray, room: Distance?, layout: Layout) {
+  require is_on_screen(ray, layout), is_room_in(room, layout)
+  require solve(blur_of(ray, layout.has_distant_screen), room) == found
+
+  claim match found {
+    :gaps(gaps) => are_only_answers(gaps, layout) and include_every_answer(gaps, layout)
+    :every_gap => is_always_in_focus(layout)
+    :no_fit | :impossible => has_no_answer(layout)
+  }
+
+  no_blur_is_focus(ray, layout)
+  if found is :gaps(gaps) {
+    prove every x: Length {
+      every gap in gaps {
+        if gap.is_exactly(x) { is_answer(x, layout) }
+      }
+    } by {
+      whole_root_is_answer(gap, x, ray, room, layout)
+    }
+  }
 }
 
 // Rounds a solved gap to the micrometer, which is how it's shown.

@@ -5,7 +5,7 @@
 
 import big { Integer }
 import ./exact
-import ./layout { Bench, FocalLength }
+import ./layout { Bench, FocalLength, Layout }
 import ./length { Length }
 import ./quadratic { Quadratic }
 import ./rail { Rail, Slide }
@@ -92,6 +92,13 @@ pub spec fn Ray.leaves(self, bench: Bench, at: Int, gap: Length) -> Bool {
   0 <= at < bench.parts.size
     and @beam(gap).position == bench.parts[at].position
     and @beam(gap).shows(thin_lens.image(bench, at + 1))
+}
+
+// Whether these leave the layout's parts in turn, whatever length the unknown gap has.
+pub spec fn are_traced_in(rays: [Ray], layout: Layout) -> Bool {
+  every gap: Length {
+    every at, traced in rays { traced.leaves(layout.with_gap(gap.value()), at, gap) }
+  }
 }
 
 // Returns the ray as it leaves each mount. Only the gaps at the two ends of the slide depend on the

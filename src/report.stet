@@ -8,7 +8,6 @@ import ./optics
 import ./rail { Rail, Slide, slide_follows_layout }
 import ./ray { Ray }
 import ./surd { Surd }
-import ./thin_lens
 import ./wording
 
 pub data Report { text: Text, has_no_answer: Bool = false }
@@ -23,27 +22,20 @@ pub fn Report.of(layout: Layout, pitch: Pitch? = none) -> Report {
     describe_answers called or wording.describe_every_gap called
   }
 
-  // Whatever is said of the light comes from the trace of this layout.
-  claim before optics.stations_of(_, rays, _) {
-    every gap: Length {
-      every at, traced in rays { traced.leaves(layout.with_gap(gap.value()), at, gap) }
-    }
-  }
-
+  // Whatever is said of the light comes from this layout, and so does the equation that's solved.
+  claim before optics.stations_of(_, rays, _) { ray.are_traced_in(rays, layout) }
   claim before focus.solve(blur, room) {
     focus.is_blur_in(blur, layout) and focus.is_room_in(room, layout)
   }
 
+  // The answers that are given are the ones that were found. None is wrong, and none is left out.
   claim before describe_answers(_, _, _, gaps, _) { focus.solve returned :gaps(gaps) }
+  claim before describe_answers(_, _, _, gaps, _) { focus.are_only_answers(gaps, layout) }
+  claim before describe_answers(_, _, _, gaps, _) { focus.include_every_answer(gaps, layout) }
 
-  // A gap of whole micrometers is only given if it brings the screen into focus.
-  claim before describe_answers(_, _, _, gaps, _) {
-    every x: Length {
-      every gap in gaps {
-        if gap.is_exactly(x) { focus.is_answer(x, layout) }
-      }
-    }
-  }
+  // A student is only told that every gap is an answer, or that none is, if that's so.
+  claim before wording.describe_every_gap(_, _, _) { focus.is_always_in_focus(layout) }
+  claim if succeeds and result.has_no_answer { focus.has_no_answer(layout) }
 
   // A mark is sought among the layouts that the line gives with a length in place of its `?`.
   claim before marks.nearest(closed, slide, _, _) {
@@ -52,45 +44,17 @@ pub fn Report.of(layout: Layout, pitch: Pitch? = none) -> Report {
     }
   }
 
-  claim before wording.describe_every_gap(_, _, _) {
-    every gap: Length { thin_lens.is_in_focus(layout.with_gap(gap.value())) }
-  }
+  (rail, unknown) = (Rail.of(layout), Slide.of(layout))
+  proof slide_follows_layout(layout, rail, unknown)
+  rays = ray.follow(rail, unknown)
+  slide = unknown else return Report { text: wording.describe(rail, rays, wording.no_gap()) }
 
-  // A student is never told that there's no answer when there is one, and none is left out.
-  claim before describe_answers(_, _, _, gaps, _) {
-    every x: Length {
-      if focus.is_answer(x, layout) {
-        any gap in gaps { gap.is_exactly(x) }
-      }
-    }
-  }
-
-  claim if succeeds and result.has_no_answer {
-    every gap: Length { not focus.is_answer(gap, layout) }
-  }
-
-  rail = Rail.of(layout)
-  proof slide_follows_layout(layout, rail, Slide.of(layout))
-  slide = Slide.of(layout)
-    else return Report { text: wording.describe(rail, ray.follow(rail, none), wording.no_gap()) }
-
-  rays = ray.follow(rail, slide)
   on_screen = rays.last() else panic("an unknown gap has a part after it")
   room = rail.room(slide)
-  proof focus.no_blur_is_focus(on_screen, layout)
   found = focus.solve(focus.blur_of(on_screen, rail.has_distant_screen), room)
+  proof focus.verdict_is_textbooks(found, on_screen, room, layout)
   match found {
-    :gaps(gaps) => {
-      prove every x: Length {
-        every gap in gaps {
-          if gap.is_exactly(x) { focus.is_answer(x, layout) }
-        }
-      } by {
-        focus.whole_root_is_answer(gap, x, on_screen, room, layout)
-      }
-
-      Report { text: describe_answers(rail, slide, rays, gaps, pitch) }
-    }
+    :gaps(gaps) => Report { text: describe_answers(rail, slide, rays, gaps, pitch) }
     :every_gap => Report { text: wording.describe_every_gap(rail, slide, rays) }
     :no_fit | :impossible => Report {
       text: wording.describe_unsolved(rail, slide, rays, found is :no_fit),
