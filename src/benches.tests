@@ -2,118 +2,11 @@
 // with marks and without.
 
 import big { Integer }
+import ./bench_plan { Ends, Glass, Piece, Plan, Width, millimeters }
 import ./marks { Pitch }
 import ./report { Report }
 import ./shorthand
 import ./textbook_number { Number, number }
-import ./textbook_report { Bench, Placed, Puzzle }
-
-// A bench's lengths are small multiples of one unit, so that ties and infinities are common.
-table Unit   | micrometers: Int {
-  whole      | 25_000
-  fractional | 7125
-  finest     | 1
-  huge       | 1_000_000_000_000_001
-}
-
-type Steps = Int where 0 <= it <= 12
-type Throw = Int where 0 <= it <= 40
-type Strength = Int where -3 <= it <= 5 and it != 0
-type Width = Int where 1 <= it <= 4
-type Micrometers = Int where 1 <= it <= 999_999
-
-type Glass = lens(Strength) | opening(Width)
-type Piece { steps: Steps, glass: Glass, is_held: Bool = false }
-type Pieces = List<Piece> where it.size <= 6
-
-// Each test tries every one of these, so that no kind of bench is drawn less for another's sake.
-table Ends       | is_object_distant: Bool | is_screen_distant: Bool {
-  near           | false                   | false
-  distant_object | true                    | false
-  distant_screen | false                   | true
-  both_distant   | true                    | true
-}
-
-// Marks that are half a unit apart, or a few such halves, often tie, or leave none that fits.
-type Marks = half_units(Halves) | micrometers(Micrometers)
-type Halves = Int where 1 <= it <= 16
-
-type Plan {
-  unit: Unit = :whole,
-  height: Micrometers? = none,
-  origin: Micrometers? = none,
-  pieces: Pieces,
-  screen: Throw,
-  is_screen_held: Bool = false,
-  // This is added to one gap, to give near misses and numbers that aren't round.
-  extra: (Steps, Micrometers)? = none,
-  marks: Marks = :half_units(8),
-}
-
-fn millimeters(micrometers: Int) -> Number { number(micrometers, 1000) }
-
-fn Plan.units(self, count: Int) -> Number { millimeters(@unit.micrometers).times(number(count)) }
-
-fn Plan.pitch_micrometers(self) -> Int {
-  match @marks {
-    :half_units(count) => (@unit.micrometers * count).ceil_div(2)
-    :micrometers(count) => count
-  }
-}
-
-fn Plan.gap_before(self, at: Size) -> Number {
-  gap = @units(@pieces.get(at)?.steps else @screen)
-  if @extra is some((place, micrometers)) and place % (@pieces.size + 1) == at {
-    return gap.plus(millimeters(micrometers))
-  }
-
-  gap
-}
-
-// The gap before part `unknown`, if there is one, is 0.
-fn Plan.bench(self, ends: Ends, unknown: Size? = none) -> Bench {
-  origin = millimeters(if ends.is_object_distant { 0 } else { @origin else 0 })
-  var parts = List<Placed>(), position = origin
-  for at in 0..=@pieces.size {
-    piece = @pieces.get(at)
-    if unknown != at { position = position.plus(@gap_before(at)) }
-    part: textbook_report.Part = match piece?.glass {
-      some(:lens(strength)) => :lens(@units(strength))
-      some(:opening(width)) => :opening(millimeters(width * 1250))
-      none if ends.is_screen_distant => break
-      none => :screen
-    }
-
-    parts.push(Placed { part, position })
-  }
-
-  Bench {
-    height: @height.map(height => millimeters(height)),
-    origin,
-    is_object_distant: ends.is_object_distant,
-    parts,
-    is_screen_distant: ends.is_screen_distant,
-  }
-}
-
-fn Plan.is_held(self, at: Size) -> Bool { @pieces.get(at)?.is_held else @is_screen_held }
-
-fn Plan.line(self, bench: Bench, unknown: Size? = none) -> Text {
-  var line = bench.start()
-  for at, placed in bench.parts {
-    line.add(
-      if unknown == at {
-        " ? {placed.part.name()}"
-      } else if @is_held(at) {
-        " {placed.name()}"
-      } else {
-        " {bench.gap_and_part(at)}"
-      }
-    )
-  }
-
-  "{line}{bench.finish()}"
-}
 
 fn single_spaced(text: Str) -> Text {
   text.split('\n').map(line => line.words().list().join(" ")).join("\n")
@@ -204,24 +97,20 @@ test "a line with no unknown gap gets the textbook's report" (plan: Plan, has_sc
   expect_report(plan.line(bench), bench.report(), Integer.from_int(plan.pitch_micrometers()))
 }
 
-fn Plan.expect_solved(self, ends: Ends, unknown: Size) {
-  closed = @bench(ends, unknown)
-  if unknown == closed.parts.size { return }  // A screen at infinity has no gap before it.
-  if closed.lacks_lens() { return expect_lens_needed(@line(closed, unknown)) }
+fn expect_solved(plan: Plan, ends: Ends, unknown: Size) {
+  puzzle = plan.puzzle(ends, unknown) else return
+  line = plan.line(puzzle.closed, unknown)
+  if puzzle.closed.lacks_lens() { return expect_lens_needed(line) }
 
-  var end = unknown + 1
-  while end < closed.parts.size and not @is_held(end) { end += 1 }
-
-  (line, puzzle) = (@line(closed, unknown), Puzzle { closed, first: unknown, end })
   expect_kinds_to_hold(line, puzzle.widest_gap())
 
-  pitch = @pitch_micrometers()
+  pitch = plan.pitch_micrometers()
   expect_report(line, puzzle.report(millimeters(pitch)), Integer.from_int(pitch))
 }
 
 test "a line gets the textbook's report, whichever of its gaps is unknown" (plan: Plan) {
   ends = each(Ends.all)
-  for unknown in 0..=plan.pieces.size { plan.expect_solved(ends, unknown) }
+  for unknown in 0..=plan.pieces.size { expect_solved(plan, ends, unknown) }
 }
 
 // Few of those have two answers, but most of these do, and nearly all have a square root in them.
@@ -229,10 +118,8 @@ test "lenses that slide toward a far screen get the textbook's report" (plan: Pl
   slider = Piece { steps: 0, glass: :lens(width) }
   followers =
     plan.pieces.first_items(3).map(piece => Piece { steps: piece.steps % 3, glass: piece.glass })
-  Plan { ..plan, pieces: [slider] + followers, screen: 40, is_screen_held: true }.expect_solved(
-    :near,
-    0,
-  )
+  pieces = [slider] + followers
+  expect_solved(Plan { ..plan, pieces, screen: 40, is_screen_held: true }, :near, 0)
 }
 
 // With an end at infinity, it takes a lens that stays put on that side to give two answers.
@@ -243,7 +130,7 @@ test "lenses that slide toward an eyepiece get the textbook's report" (plan: Pla
     plan.pieces.first_items(2).map(piece => Piece { steps: piece.steps % 2, glass: piece.glass })
   spacer = Piece { steps: 12, glass: :opening(width), is_held: true }
   pieces = [objective, slider] + followers + [spacer, Piece { steps: 12, glass: :lens(width) }]
-  Plan { ..plan, pieces }.expect_solved(each(Ends.all), 1)
+  expect_solved(Plan { ..plan, pieces }, each(Ends.all), 1)
 }
 
 // With these, the light is often parallel, and an opening is often at an image or in a tie.
@@ -259,5 +146,5 @@ test "every small bench gets the textbook's report" {
 
   plan = Plan { pieces, screen: each(2, 12), is_screen_held: held == 3 }
   ends = each(Ends.all)
-  for unknown in 0..=3 { plan.expect_solved(ends, unknown) }
+  for unknown in 0..=3 { expect_solved(plan, ends, unknown) }
 }
