@@ -5,12 +5,9 @@ import big { Integer }
 import ./bench_plan { Ends, Glass, Piece, Plan, Width, millimeters }
 import ./marks { Pitch }
 import ./report { Report }
+import ./report_lines { image_rows, report_for, single_spaced }
 import ./shorthand
 import ./textbook_number { Number, number }
-
-fn single_spaced(text: Str) -> Text {
-  text.split('\n').map(line => line.words().list().join(" ")).join("\n")
-}
 
 // The line is put above each report, so that a failure shows it.
 fn expect_report(line: Str, expected: Str, pitch: Pitch) {
@@ -35,7 +32,7 @@ fn expect_focus_to_type_back(text: Str) {
   for line in text.lines() {
     if line.strip_prefix("Rail: ") is some(rail) { shown = rail }
     if line == in_focus {
-      typed_back = Report.of(shorthand.parse(shown)).text
+      typed_back = report_for(shown)
       expect "{shown}: {typed_back.lines().last() else ""}" == "{shown}: {in_focus}"
     }
   }
@@ -47,14 +44,13 @@ fn expect_marks_to_type_back(text: Str) {
   for at, line in lines {
     shown = line.strip_prefix("Nearest mark: ") else continue
     screen_line = lines[at + 1].replace("There, the", "The")
-    expect Report.of(shorthand.parse(shown)).text.ends_with("\n{screen_line}\n")
+    expect report_for(shown).ends_with("\n{screen_line}\n")
   }
 }
 
 // The kind of each image in a report, or in a piece of one.
 fn kinds(text: Str) -> List<Text> {
-  rows = text.lines().filter(line => line.starts_with("L+") or line.starts_with("L-"))
-  rows.map(row => "{row.cut_text(", ").1 else "at infinity"}")
+  image_rows(text).map(row => "{row.cut_text(", ").1 else "at infinity"}")
 }
 
 // With no answer, an image's kind is the one that it has at each gap that's typed in place of the
@@ -67,7 +63,7 @@ fn expect_kinds_to_hold(line: Str, widest_gap: Number) {
   (earlier, held) = (kinds(before), kinds(after else ""))
   gaps = [number(0), widest_gap.over(number(2)), widest_gap]
   kinds_by_gap = gaps.map(gap => {
-    typed = kinds(Report.of(shorthand.parse(line.replace("?", gap.printed()))).text)
+    typed = kinds(report_for(line.replace("?", gap.printed())))
     typed.first_items(earlier.size) + typed.last_items(held.size)
   })
 

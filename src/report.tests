@@ -1,18 +1,17 @@
 import ./length
+import ./report_lines { image_rows, report_for, single_spaced, stop }
 import ./shorthand
 import ./textbook { Lens }
 import ./textbook_number { Number, number }
 
-fn report(line: Str) -> Text { Report.of(shorthand.parse(line)).text }
-
 // The report's row for a lens, with one space between its cells.
 fn row(line: Str, lens: Str) -> Text {
-  text = report(line)
+  text = report_for(line)
   found = text.lines().first_where(each_line => each_line.starts_with(lens)) else return "no row"
-  found.words().list().join(" ")
+  single_spaced(found)
 }
 
-expect report("O20 150 L+100 400 L+100 50 L-75 100 S") == """
+expect report_for("O20 150 L+100 400 L+100 50 L-75 100 S") == """
   Gaps: O20 150 L+100 400 L+100 50 L-75 100 S
   Rail: O20@0 L+100@150 L+100@550 L-75@600 S@700
 
@@ -74,24 +73,19 @@ expect at_mark("O 130 A9 ? L+100 A9@145 S@500", "25") == "No mark keeps the part
 expect row("O 530 L+50", "L+") == "L+50@530 585.208 +55.208 -0.104 inverted, real"
 expect row("O0.1 530 L+50", "L+") == "L+50@530 585.208 +55.208 -0.104 0.0104 inverted, real"
 
-expect report("O 150 L+100 300 S").ends_with("The screen is in focus.\n")
-expect report("O 130 L+100 433.333 S").ends_with("in focus, to the nearest 0.001 mm.\n")
-expect report("O 150 L+100 299.999 S").ends_with("the last image is 0.001 mm beyond it.\n")
-expect report("O 100 L+100 50 S").ends_with("out of focus: the last image is at infinity.\n")
-expect report("O 100 S").ends_with("out of focus: the object is 100 mm before it.\n")
+expect report_for("O 150 L+100 300 S").ends_with("The screen is in focus.\n")
+expect report_for("O 130 L+100 433.333 S").ends_with("in focus, to the nearest 0.001 mm.\n")
+expect report_for("O 150 L+100 299.999 S").ends_with("the last image is 0.001 mm beyond it.\n")
+expect report_for("O 100 L+100 50 S").ends_with("out of focus: the last image is at infinity.\n")
+expect report_for("O 100 S").ends_with("out of focus: the object is 100 mm before it.\n")
 
 // The image is at 0.0045, and a miss of 0.0005 mm is too much to be allowed for.
-expect report("O 0.003 L+0.001 0.001 S").ends_with("the last image is 0.001 mm beyond it.\n")
-expect report("O 0.003 L+0.001 0.002 S").ends_with("the last image is 0.001 mm before it.\n")
+expect report_for("O 0.003 L+0.001 0.001 S").ends_with("the last image is 0.001 mm beyond it.\n")
+expect report_for("O 0.003 L+0.001 0.002 S").ends_with("the last image is 0.001 mm before it.\n")
 
-expect report("O 100 L+100 S@inf").ends_with("The screen is in focus.\n")
-expect report("O 99.999 L+100 S@inf").ends_with("is at -9999800.001, not at infinity.\n")
-expect report("O@inf L+100 500 A5 S@inf").ends_with("is at 100, not at infinity.\n")
-
-fn stop(line: Str) -> Text {
-  text = report(line)
-  text.lines().first_where(each_line => each_line.contains("limit")) else "no line"
-}
+expect report_for("O 100 L+100 S@inf").ends_with("The screen is in focus.\n")
+expect report_for("O 99.999 L+100 S@inf").ends_with("is at -9999800.001, not at infinity.\n")
+expect report_for("O@inf L+100 500 A5 S@inf").ends_with("is at 100, not at infinity.\n")
 
 expect stop("O 150 L+100 80 A12 220 S") == "A12@230 limits the light."
 expect stop("O 100 A10 100 A20") == "A10@100 and A20@200 limit the light equally."
@@ -110,7 +104,7 @@ expect stop("O@inf A25 100 L+100 50 A12") == "A12@150 limits the light."
 expect stop("O@inf L+100 100 A1") == "No opening limits the light."
 
 fn field_stops(line: Str) -> Text {
-  text = report(line)
+  text = report_for(line)
   ending = " is a field stop: it can crop the view, but not dim it."
   text.lines().filter_map(each_line => each_line.strip_suffix(ending)).join(" ")
 }
@@ -135,7 +129,7 @@ test field_stops {
 
 // The lines after the one about the limiting opening.
 fn ending(line: Str) -> List<Text> {
-  text = report(line)
+  text = report_for(line)
   rest = text.cut_text("the light").1 else panic("each of these speaks of the limiting opening")
   rest.lines()[1..].map(each_line => "{each_line}")
 }
@@ -173,7 +167,7 @@ expect ending("O@inf A25 0 L+200 250.001 L+50") == ["Beam in: 25 mm wide."]
 expect ending("O@inf A5 ? L+100 100 S") == ["Beam in: 5 mm wide.", "The screen is in focus."]
 expect ending(each("O@inf A5 0 L-100 ? S", "O 50 L+50 0 A5")).is_empty()
 
-expect report("O5 ? L+100 0 A20 S@500") == """
+expect report_for("O5 ? L+100 0 A20 S@500") == """
   Two gaps bring the screen into focus.
 
   ? = 138.197 mm (rounded)
@@ -202,7 +196,7 @@ expect report("O5 ? L+100 0 A20 S@500") == """
 expect row("O ? L+100 50 L+50 S@500", "L+100@419")
   == "L+100@419.034 550.379 +131.345 -0.313 inverted, virtual object for the next lens"
 
-expect report("O 100 L+100 80 A12 ? S") == """
+expect report_for("O 100 L+100 80 A12 ? S") == """
   No gap brings the screen into focus.
 
   Before the unknown gap:
@@ -255,17 +249,17 @@ expect row(
 expect row("O 150 L+100 400 L+50 ? L+50 50 S", "L+50@550")
   == "L+50@550 650 +100 2 upright, real if the gap is wide enough"
 
-expect report("O 50 L+100 ? S")
+expect report_for("O 50 L+100 ? S")
   .starts_with("No gap brings the screen into focus: it would have to be negative.\n")
 
-expect report("O ? L+100 A12@100 S@450")
+expect report_for("O ? L+100 A12@100 S@450")
   == "No gap brings the screen into focus: it would have to be negative, or more than 100 mm.\n"
 
-expect report("O 100 L+100 ? L+50 50 S").starts_with(
+expect report_for("O 100 L+100 ? L+50 50 S").starts_with(
   "Every gap of 0 or more brings the screen into focus.\n\nFor example, ? = 0 mm\nGaps: O 100 L+100 0 L+50"
 )
 
-expect report("O 100 L+100 ? A9 L+50@300 50 S").starts_with("Every gap from 0 to 200 mm brings")
+expect report_for("O 100 L+100 ? A9 L+50@300 50 S").starts_with("Every gap from 0 to 200 mm brings")
 
 // The gap is irrational, and the second lens's image is still exactly at infinity.
 expect row("O ? L+100 L+50@550 100 L+80 80 S", "L+50") == "L+50@550 infinity"
@@ -316,9 +310,7 @@ test "each printed image is where the textbook puts it" (pieces: Pieces) {
   if pieces.is_empty() { return }
 
   lenses = lenses_of(pieces)
-  text = report(line_of(pieces))
-  rows =
-    text.lines().filter(each_line => each_line.starts_with("L+") or each_line.starts_with("L-"))
+  rows = image_rows(report_for(line_of(pieces)))
   expect rows.size == lenses.size
   for at, lens in lenses {
     cells = rows[at].words().list()
@@ -396,7 +388,7 @@ fn Puzzle.error_at(self, gap: Number) -> Int? {
 }
 
 fn expect_textbook_answers(puzzle: Puzzle) {
-  text = report(puzzle.line())
+  text = report_for(puzzle.line())
   answers = text.lines()
     .filter_map(each_line => each_line.strip_prefix("? = "))
     .map(answer => printed_number(answer.cut(' ').0))
