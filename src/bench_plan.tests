@@ -14,7 +14,7 @@ pub table Unit | micrometers: Int {
 
 pub type Steps = Int where 0 <= it <= 12
 pub type Throw = Int where 0 <= it <= 40
-pub type Strength = Int where -3 <= it <= 5 and it != 0
+pub type Strength = Int where -4 <= it <= 5 and it != 0
 pub type Width = Int where 1 <= it <= 4
 pub type Micrometers = Int where 1 <= it <= 999_999
 
@@ -94,15 +94,21 @@ pub fn Plan.bench(self, ends: Ends, unknown: Size? = none) -> Bench {
 
 fn Plan.is_held(self, at: Size) -> Bool { @pieces.get(at)?.is_held else @is_screen_held }
 
+// Returns the first part after part `unknown` that's held at its position.
+pub fn Plan.next_held(self, unknown: Size) -> Size? {
+  for at in unknown + 1..=@pieces.size {
+    if @is_held(at) { return at }
+  }
+
+  none
+}
+
 // Returns none if part `unknown` is a screen at infinity, which has no gap before it.
 pub fn Plan.puzzle(self, ends: Ends, unknown: Size) -> Puzzle? {
   closed = @bench(ends, unknown)
   if unknown == closed.parts.size { return none }
 
-  var end = unknown + 1
-  while end < closed.parts.size and not @is_held(end) { end += 1 }
-
-  Puzzle { closed, first: unknown, end }
+  Puzzle { closed, first: unknown, end: @next_held(unknown) else closed.parts.size }
 }
 
 pub fn Plan.line(self, bench: Bench, unknown: Size? = none) -> Text {

@@ -1,8 +1,8 @@
+// Examples of what each piece of a report says. Tests on generated benches go in benches.tests.
+
 import ./length
 import ./report_lines { image_rows, report_for, single_spaced, stop }
 import ./shorthand
-import ./textbook { Lens }
-import ./textbook_number { Number, number }
 
 // The report's row for a lens, with one space between its cells.
 fn row(line: Str, lens: Str) -> Text {
@@ -263,173 +263,3 @@ expect report_for("O 100 L+100 ? A9 L+50@300 50 S").starts_with("Every gap from 
 
 // The gap is irrational, and the second lens's image is still exactly at infinity.
 expect row("O ? L+100 L+50@550 100 L+80 80 S", "L+50") == "L+50@550 infinity"
-
-// Generated benches are made of multiples of 25 mm, so that ties and infinities are common.
-type Steps = Int where 0 <= it <= 12
-type Strength = Int where -4 <= it <= 4 and it != 0
-type Width = Int where 1 <= it <= 4
-type Glass = lens(Strength) | opening(Width)
-type Piece { steps: Steps, glass: Glass }
-type Pieces = List<Piece> where it.size <= 5
-
-fn Piece.name(self) -> Text {
-  match @glass {
-    :lens(strength) => "L{if strength > 0 { "+" } else { "" }}{strength * 25}"
-    :opening(width) => "A{width}"
-  }
-}
-
-fn line_of(pieces: [Piece]) -> Text {
-  "O {pieces.map(piece => "{piece.steps * 25} {piece.name()}").join(" ")}"
-}
-
-fn position_of(pieces: [Piece], at: Int) -> Int { pieces[..at + 1].sum(piece => piece.steps * 25) }
-
-fn lenses_of(pieces: [Piece]) -> List<Lens> {
-  var lenses = List<Lens>()
-  for at, piece in pieces {
-    :lens(strength) = piece.glass else continue
-    position = number(position_of(pieces, at))
-    lenses.push(Lens { position, focal_length: number(strength * 25) })
-  }
-
-  lenses
-}
-
-fn printed_number(word: Str) -> Number {
-  (whole, decimals) = word.cut('.')
-  digits = decimals else ""
-  number("{whole}{digits}".to_int() else panic("not a number"), Int(10).pow(digits.size))
-}
-
-fn is_printed(word: Str, exact: Number) -> Bool {
-  printed_number(word).minus(exact).abs().minus(number(1, 2000)).sign() <= 0
-}
-
-test "each printed image is where the textbook puts it" (pieces: Pieces) {
-  if pieces.is_empty() { return }
-
-  lenses = lenses_of(pieces)
-  rows = image_rows(report_for(line_of(pieces)))
-  expect rows.size == lenses.size
-  for at, lens in lenses {
-    cells = rows[at].words().list()
-    match textbook.image_through(textbook.near_object(), lenses[..at + 1]) {
-      :infinity(_) => expect cells[1..] == ["infinity"]
-      :at(position, height) => {
-        distance = position.minus(lens.position)
-        expect is_printed(cells[1], position) and is_printed(cells[2], distance)
-        expect is_printed(cells[3], height)
-        expect cells[4] == if height.sign() < 0 { "inverted," } else { "upright," }
-        expect rows[at].ends_with(", virtual") == (distance.sign() < 0)
-        is_reached = lenses.get(at + 1).map(next => position.minus(next.position).sign()) != 1
-        expect rows[at].ends_with(", real") == (distance.sign() > 0 and is_reached)
-      }
-    }
-  }
-}
-
-test "the stop is the opening that looks smallest from the object" (pieces: Pieces) {
-  if pieces.is_empty() { return }
-
-  var sizes = List<(Text, Number)>()
-  for at, piece in pieces {
-    :opening(width) = piece.glass else continue
-    position = position_of(pieces, at)
-    size =
-      textbook.apparent_size(number(position), number(width), lenses_of(pieces[..at])) else continue
-    sizes.push(("{piece.name()}@{position}", size))
-  }
-
-  smallest = sizes
-    .filter(((_, size)) => sizes.all(((_, other)) => size.minus(other).sign() <= 0))
-    .map(((name, _)) => name)
-  names = if smallest.is_empty() { "No opening" } else { smallest.join(" and ") }
-  expect stop(line_of(pieces)).starts_with("{names} limit")
-}
-
-// The last piece stands for the screen. The gap before piece `first` is unknown. Piece `end`, if
-// there is one, is held, with `slack` more room before it.
-type Puzzle { pieces: List<Piece>, first: Int, end: Int, slack: Int }
-
-fn Puzzle.line(self) -> Text {
-  var line = "O"
-  for at, piece in @pieces {
-    name = if at == @pieces.size - 1 { "S" } else { piece.name() }
-    line.add(
-      if at == @first {
-        " ? {name}"
-      } else if at == @end {
-        " {name}@{position_of(@pieces, at) + @slack}"
-      } else {
-        " {piece.steps * 25} {name}"
-      }
-    )
-  }
-
-  line
-}
-
-fn Puzzle.error_at(self, gap: Number) -> Int? {
-  var positions = List<Number>()
-  for at in 0..@pieces.size {
-    shift = if at < @first { number(0) } else if at < @end { gap } else { number(@slack) }
-    positions.push(number(position_of(@pieces, at)).plus(shift))
-  }
-
-  var lenses = List<Lens>()
-  for at, piece in @pieces {
-    if piece.glass is :lens(strength) {
-      lenses.push(Lens { position: positions[at], focal_length: number(strength * 25) })
-    }
-  }
-
-  textbook.focus_error(lenses, positions[positions.size - 1])
-}
-
-fn expect_textbook_answers(puzzle: Puzzle) {
-  text = report_for(puzzle.line())
-  answers = text.lines()
-    .filter_map(each_line => each_line.strip_prefix("? = "))
-    .map(answer => printed_number(answer.cut(' ').0))
-  room = puzzle.pieces.get(puzzle.end).map(held => held.steps * 25 + puzzle.slack)
-
-  // Each answer fits, and the focus is within its rounding.
-  for answer in answers {
-    expect answer.sign() >= 0
-    if room is some(most) { expect not number(most).is_below(answer) }
-    below = puzzle.error_at(answer.minus(number(1, 1999)))
-    above = puzzle.error_at(answer.plus(number(1, 1999)))
-    expect puzzle.error_at(answer) == 0 or (below is some(a) and above is some(b) and a * b < 0)
-  }
-
-  // Slide along the rail, and expect an answer wherever the focus is met or passed.
-  var previous: (Number, Int)? = none
-  for millimeters in 0..=(room else 600) by 25 {
-    gap = number(millimeters)
-    error = puzzle.error_at(gap)
-    is_answer =
-      text.starts_with("Every gap") or answers.any(answer => answer.minus(gap).sign() == 0)
-    expect is_answer == (error == 0)
-    sign = error else continue
-    if previous is some((start, start_sign)) and start_sign * sign < 0 {
-      expect answers.any(answer => start.is_below(answer) and answer.is_below(gap))
-    }
-
-    previous = (gap, sign)
-  }
-}
-
-test "the answers are just the gaps that the textbook finds in focus" (
-  drawn: Pieces,
-  screen: Steps,
-  place: Steps,
-  span: Steps,
-  slack: Steps,
-) {
-  var pieces = drawn + [Piece { steps: screen, glass: :opening(1) }]
-  first = place % pieces.size
-  pieces[first].steps = 0
-  end = first + 1 + span % (pieces.size - first)
-  expect_textbook_answers(Puzzle { pieces, first, end, slack: slack * 50 })
-}

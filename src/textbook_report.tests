@@ -69,7 +69,7 @@ fn Bench.has_inf(self) -> Bool { @is_object_distant or @is_screen_distant }
 pub fn Bench.lacks_lens(self) -> Bool { @has_inf() and @lenses(@parts.size).is_empty() }
 
 // The lenses among the first `count` parts, with positions counted from the object.
-fn Bench.lenses(self, count: Size) -> List<Lens> {
+pub fn Bench.lenses(self, count: Size) -> List<Lens> {
   @parts[..count].filter_map(placed => {
     :lens(focal_length) = placed.part else return none
     Lens { position: placed.position.minus(@origin), focal_length }
@@ -268,7 +268,7 @@ pub fn Bench.report(self) -> Text { "{@layout_lines()}\n{@light_lines()}" }
 // but not including `end`. The last part is the screen, unless that's at infinity.
 pub data Puzzle { closed: Bench, first: Size, end: Size }
 
-fn Puzzle.at(self, gap: Number) -> Bench {
+pub fn Puzzle.at(self, gap: Number) -> Bench {
   var bench = @closed
   for at in @first..@end {
     bench.parts[at].position = bench.parts[at].position.plus(gap)
@@ -277,7 +277,7 @@ fn Puzzle.at(self, gap: Number) -> Bench {
   bench
 }
 
-fn Puzzle.room(self) -> Number? {
+pub fn Puzzle.room(self) -> Number? {
   if @end < @closed.parts.size { some(@closed.gap_before(@end)) } else { none }
 }
 
