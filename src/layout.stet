@@ -26,7 +26,7 @@ pub type Part = lens(FocalLength) | opening(diameter: Extent) | screen
 pub type Spacing =
   | gap(Distance)   // from the part before, as in `80 A12`
   | unknown         // `? A12`
-  | mark(Distance)  // held at a position on the rail, as in `A12@230`
+  | held(Distance)  // at a position on the rail, as in `A12@230`
 
 pub data Step { spacing: Spacing, part: Part }
 
@@ -62,7 +62,7 @@ pub spec fn Layout.reach(self, count: Int, gap: Int) -> Int {
   match @steps[count - 1].spacing {
     :gap(known) => @reach(count - 1, gap) + known.value()
     :unknown => @reach(count - 1, gap) + gap
-    :mark(mark) => mark.value()
+    :held(held_at) => held_at.value()
   }
 }
 
@@ -92,7 +92,7 @@ pub fn Step.text(self) -> Text {
   match @spacing {
     :gap(gap) => "{length.text(gap)} {@part.text()}"
     :unknown => "? {@part.text()}"
-    :mark(position) => "{@part.text()}@{length.text(position)}"
+    :held(position) => "{@part.text()}@{length.text(position)}"
   }
 }
 
@@ -102,7 +102,7 @@ pub fn Layout.text(self) -> Text {
   var line = "O"
   if @object.size is some(size) { line.add(length.text(size)) }
   match @object.place {
-    :at(position) => if not position.is_zero() or @steps.any(step => step.spacing is :mark(_)) {
+    :at(position) => if not position.is_zero() or @steps.any(step => step.spacing is :held(_)) {
       line.add("@{length.text(position)}")
     }
     :infinity => line.add("@inf")

@@ -45,7 +45,7 @@ pub fn Rail.of(layout: Layout) -> Rail {
     position = match step.spacing {
       :gap(gap) => earliest.add(gap)
       :unknown => earliest
-      :mark(mark) => mark
+      :held(held_at) => held_at
     }
 
     if position.compare(earliest) < 0 { fail OutOfOrder { step, earliest } }
@@ -76,7 +76,7 @@ pub fn Rail.as_gaps(self) -> Layout {
   Layout { object: @object, steps, has_distant_screen: @has_distant_screen }
 }
 
-pub fn Mount.as_step(self) -> Step { Step { spacing: :mark(@position), part: @part } }
+pub fn Mount.as_step(self) -> Step { Step { spacing: :held(@position), part: @part } }
 
 pub fn Rail.as_positions(self) -> Layout {
   steps = @mounts.map(mount => mount.as_step())
@@ -91,8 +91,8 @@ pub data Slide { first: Size, end: Size } where first < end
 pub spec fn Slide.is_for(self, layout: Layout) -> Bool {
   @end <= layout.steps.size
     and layout.steps[@first].spacing is :unknown
-    and (every at in @first..@end { layout.steps[at].spacing is not :mark(_) })
-    and (@end == layout.steps.size or layout.steps[@end].spacing is :mark(_))
+    and (every at in @first..@end { layout.steps[at].spacing is not :held(_) })
+    and (@end == layout.steps.size or layout.steps[@end].spacing is :held(_))
 }
 
 pub fn Slide.of(layout: Layout) -> Slide? {
@@ -101,7 +101,7 @@ pub fn Slide.of(layout: Layout) -> Slide? {
 
   first = try layout.steps.find_where(step => step.spacing is :unknown)
   after = layout.steps[first + 1..]
-  followers = after.find_where(step => step.spacing is :mark(_)) else after.size
+  followers = after.find_where(step => step.spacing is :held(_)) else after.size
   Slide { first, end: first + 1 + followers }
 }
 
@@ -177,9 +177,9 @@ pub proof fn gaps_come_back(layout: Layout) {
   claim Rail.of(Rail.of(layout).as_positions()).as_gaps() == layout
 
   rail = Rail.of(layout)
-  marks = rail.as_positions()
-  prove every at in 0..=layout.steps.size { marks.reach(at, 0) == layout.reach(at, 0) }
-  again = Rail.of(marks)
+  positions = rail.as_positions()
+  prove every at in 0..=layout.steps.size { positions.reach(at, 0) == layout.reach(at, 0) }
+  again = Rail.of(positions)
   prove every at, step in layout.steps { again.as_gaps().steps[at] == step } by {
     if step.spacing is :gap(gap) { gap.equals_by_value(again.gap_before(at)) }
   }

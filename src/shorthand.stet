@@ -16,7 +16,7 @@ pub table Problem | message: Str {
   nothing_after   | "a lens, an opening or a screen has to come after this"
   two_gaps        | "there's already a gap here, with no part after it"
   no_gap          | "this part needs a gap before it (0 if the two touch) or an @ position"
-  gap_and_mark    | "a part has a gap before it or an @ position, but not both"
+  gap_before_held | "a part has a gap before it or an @ position, but not both"
   past_screen     | "nothing can come after the screen"
   second_unknown  | "only one gap can be unknown. To slide a lens, hold the screen: O ? L+100 S@450"
   nothing_to_find | "an unknown gap needs a screen, S, to bring into focus"
@@ -29,11 +29,11 @@ pub table Problem | message: Str {
 pub data Mistake { word_number: Int, word: Text, problem: Problem }
 pub data Blank {}
 
-type Word = object(Object) | spacing(Spacing) | part(Part, mark: Distance?) | distant_screen
+type Word = object(Object) | spacing(Spacing) | part(Part, held_at: Distance?) | distant_screen
 
 // The words that a step is written as.
 spec fn words_of(step: Step) -> [Word] {
-  if step.spacing is :mark(position) {
+  if step.spacing is :held(position) {
     [:part(step.part, some(position))]
   } else {
     [:spacing(step.spacing), :part(step.part, none)]
@@ -76,7 +76,7 @@ fn read_distant(name: Str) -> Word {
 
 fn read_word(text: Str) -> Word {
   claim (succeeds and result is :spacing(:unknown)) == (text == "?")
-  claim if succeeds { result is not :spacing(:mark(_)) }
+  claim if succeeds { result is not :spacing(:held(_)) }
 
   if text == "?" { return :spacing(:unknown) }
 
@@ -86,15 +86,15 @@ fn read_word(text: Str) -> Word {
   if text.get(0) is some('0'..='9' | '+' | '-' | '.') { return :spacing(:gap(read_distance(text))) }
 
   (name, position) = upper.cut('@')
-  mark = if position is some(digits) { some(read_distance(digits)) } else { none }
+  held_at = if position is some(digits) { some(read_distance(digits)) } else { none }
   if name.strip_prefix("O") is some(size) {
-    :object(read_object(size, :at(mark else Integer.from_int(0))))
+    :object(read_object(size, :at(held_at else Integer.from_int(0))))
   } else if name.strip_prefix("L") is some(size) {
-    :part(:lens(FocalLength.of(read_length(size)) else fail Problem.zero_focus), mark)
+    :part(:lens(FocalLength.of(read_length(size)) else fail Problem.zero_focus), held_at)
   } else if name.strip_prefix("A") is some(size) {
-    :part(:opening(read_extent(size)), mark)
+    :part(:opening(read_extent(size)), held_at)
   } else if name == "S" {
-    :part(:screen, mark)
+    :part(:screen, held_at)
   } else {
     fail Problem.not_a_word
   }
@@ -102,7 +102,7 @@ fn read_word(text: Str) -> Word {
 
 // The steps that have been read, and a gap that's still waiting for its part.
 type Draft { steps: List<Step> = [], waiting: Spacing? = none, has_distant_screen: Bool = false }
-  claim @waiting is not some(:mark(_))
+  claim @waiting is not some(:held(_))
   claim @waiting is none or not @has_distant_screen
   claim every at, step in @steps {
     step.part is not :screen or (at == @steps.size - 1 and not @has_distant_screen)
@@ -124,7 +124,7 @@ fn Draft.has_screen(self) -> Bool { @has_distant_screen or @steps.last()?.part i
 fn Draft.has_unknown(self) -> Bool { @steps.any(step => step.spacing is :unknown) }
 
 fn Draft.add(edit self, word: Word) {
-  proved require word is not :spacing(:mark(_))
+  proved require word is not :spacing(:held(_))
   claim if succeeds { @words() == (old self).words() + [word] }
 
   if @has_screen() { fail Problem.past_screen }
@@ -141,8 +141,8 @@ fn Draft.add(edit self, word: Word) {
       @steps.push(Step { spacing, part })
     }
     :part(part, some(position)) => {
-      if @waiting is not none { fail Problem.gap_and_mark }
-      @steps.push(Step { spacing: :mark(position), part })
+      if @waiting is not none { fail Problem.gap_before_held }
+      @steps.push(Step { spacing: :held(position), part })
     }
     :distant_screen => {
       if @waiting is not none { fail Problem.gap_to_infinity }

@@ -11,7 +11,7 @@ expect parse("O 150 L+100 80 A12 ? S") == Layout {
 
 expect parse("O20@50 L-75@200") == Layout {
   object: Object { size: mm(20), place: :at(mm(50)) },
-  steps: [Step { spacing: :mark(mm(200)), part: :lens(mm(-75)) }],
+  steps: [Step { spacing: :held(mm(200)), part: :lens(mm(-75)) }],
 }
 
 expect parse("  o2.50\t150 l100 0 a12  ? s\n").text() == "O2.5 150 L+100 0 A12 ? S"
@@ -50,8 +50,8 @@ test "a mistake is reported at its word" {
     ("O 150 80 S", 3, :two_gaps),
     ("O 150 ? S", 3, :two_gaps),
     ("O 150 L+100 S", 4, :no_gap),
-    ("O 150 S@150", 3, :gap_and_mark),
-    ("O ? S@150", 3, :gap_and_mark),
+    ("O 150 S@150", 3, :gap_before_held),
+    ("O ? S@150", 3, :gap_before_held),
     ("O 150 S 10 L+100", 4, :past_screen),
     ("O ? L+100 ? S", 4, :second_unknown),
     ("O ? L+100", 2, :nothing_to_find),
@@ -66,7 +66,7 @@ test "a mistake is reported at its word" {
     ("O@+inf L+100", 1, :stray_infinity),
     ("O0@inf L+100", 1, :no_extent),
     ("O@inf L+100 L+50", 3, :no_gap),
-    ("O@inf 0 L+100@0", 3, :gap_and_mark),
+    ("O@inf 0 L+100@0", 3, :gap_before_held),
     ("O 150 L+100 O@inf", 4, :second_object),
     ("O@inf", 1, :no_lens),
     ("O@inf A5 ? S", 1, :no_lens),
