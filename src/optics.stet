@@ -213,7 +213,7 @@ pub fn aperture_stops(stations: [Station]) -> List<Station> {
 
   claim result.is_empty() == every station in stations { not station.can_cut_light() }
 
-  var stops = List<Station>(), fullest = Surd.of(Integer.from_int(0))
+  var stops = List<Station>(), fullest = Surd.zero()
   for at, station in stations {
     invariant are_fullest(stops, fullest.value(), stations, at)
 

@@ -224,9 +224,9 @@ pub fn last_crossing(rail: Rail) -> Crossing {
   claim result.ends(rail.with_gap(none, 0))
 
   traced = follow(rail, none).last() else panic("a layout has a part")
-  no_gap = Integer.from_int(0)
-  crossing = traced.at(Surd.of(no_gap))
-  proof crossing_is_beam(traced, Surd.of(no_gap), no_gap, crossing)
+  zero_gap = Integer.from_int(0)
+  crossing = traced.at(Surd.of(zero_gap))
+  proof crossing_is_beam(traced, Surd.of(zero_gap), zero_gap, crossing)
   crossing
 }
 

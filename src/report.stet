@@ -47,7 +47,7 @@ pub fn Report.of(layout: Layout, pitch: Pitch? = none) -> Report {
   (rail, unknown) = (Rail.of(layout), Slide.of(layout))
   proof slide_follows_layout(layout, rail, unknown)
   rays = ray.follow(rail, unknown)
-  slide = unknown else return Report { text: wording.describe(rail, rays, wording.no_gap()) }
+  slide = unknown else return Report { text: wording.describe(rail, rays, Surd.zero()) }
 
   on_screen = rays.last() else panic("an unknown gap has a part after it")
   room = rail.room(slide)

@@ -15,7 +15,7 @@ pub table Problem | message: Str {
   second_object   | "a layout has only one object"
   nothing_after   | "a lens, an opening or a screen has to come after this"
   two_gaps        | "there's already a gap here, with no part after it"
-  no_gap          | "this part needs a gap before it (0 if the two touch) or an @ position"
+  missing_gap     | "this part needs a gap before it (0 if the two touch) or an @ position"
   gap_before_held | "a part has a gap before it or an @ position, but not both"
   past_screen     | "nothing can come after the screen"
   second_unknown  | "only one gap can be unknown. To slide a lens, hold the screen: O ? L+100 S@450"
@@ -45,7 +45,7 @@ spec fn words_after_object(steps: [Step], has_distant_screen: Bool) -> [Word] {
   steps.flat_map(step => words_of(step)) + if has_distant_screen { [:distant_screen] } else { [] }
 }
 
-spec fn is_no_gap(word: Word) -> Bool { word is :spacing(:gap(gap)) and gap.is_zero() }
+spec fn is_zero_gap(word: Word) -> Bool { word is :spacing(:gap(gap)) and gap.is_zero() }
 
 fn read_length(text: Str) -> Length {
   length.read(text) catch e {
@@ -137,7 +137,7 @@ fn Draft.add(edit self, word: Word) {
       @waiting = spacing
     }
     :part(part, none) => {
-      spacing = @waiting.take() else fail Problem.no_gap
+      spacing = @waiting.take() else fail Problem.missing_gap
       @steps.push(Step { spacing, part })
     }
     :part(part, some(position)) => {
@@ -164,7 +164,7 @@ pub fn parse(line: Str) -> Layout {
     typed = line.words().list()
     kept = words_after_object(result.steps, result.has_distant_screen)
     implied = 1 + kept.size - typed.size
-    (implied == 0 or (implied == 1 and result.object.is_distant() and is_no_gap(kept[0])))
+    (implied == 0 or (implied == 1 and result.object.is_distant() and is_zero_gap(kept[0])))
       and read_word(typed[0]) returns :object(result.object)
       and every at, word in kept {
         at < implied or read_word(typed[at + 1 - implied]) returns word
@@ -182,7 +182,7 @@ pub fn parse(line: Str) -> Layout {
     invariant if draft.has_unknown() or draft.waiting is some(:unknown) { words.has("?") }
     invariant draft.words().size == at - 1 + implied
     invariant implied == 0
-      or (implied == 1 and at > 1 and object.is_distant() and is_no_gap(draft.words()[0]))
+      or (implied == 1 and at > 1 and object.is_distant() and is_zero_gap(draft.words()[0]))
     invariant every done, word in draft.words() {
       done < implied or read_word(words[done + 1 - implied]) returns word
     }

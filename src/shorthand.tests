@@ -49,7 +49,7 @@ test "a mistake is reported at its word" {
     ("O 150 L+100 80", 4, :nothing_after),
     ("O 150 80 S", 3, :two_gaps),
     ("O 150 ? S", 3, :two_gaps),
-    ("O 150 L+100 S", 4, :no_gap),
+    ("O 150 L+100 S", 4, :missing_gap),
     ("O 150 S@150", 3, :gap_before_held),
     ("O ? S@150", 3, :gap_before_held),
     ("O 150 S 10 L+100", 4, :past_screen),
@@ -65,7 +65,7 @@ test "a mistake is reported at its word" {
     ("O@-inf L+100", 1, :stray_infinity),
     ("O@+inf L+100", 1, :stray_infinity),
     ("O0@inf L+100", 1, :no_extent),
-    ("O@inf L+100 L+50", 3, :no_gap),
+    ("O@inf L+100 L+50", 3, :missing_gap),
     ("O@inf 0 L+100@0", 3, :gap_before_held),
     ("O 150 L+100 O@inf", 4, :second_object),
     ("O@inf", 1, :no_lens),

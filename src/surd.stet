@@ -51,6 +51,8 @@ pub fn Surd.fraction(numerator: Integer, denominator: Integer) -> Surd {
 
 pub fn Surd.of(whole: Integer) -> Surd { Surd.fraction(whole, Integer.from_int(1)) }
 
+pub fn Surd.zero() -> Surd { Surd.of(Integer.from_int(0)) }
+
 // Whether this is (whole ± √radicand) / denominator, with the root either worked out or kept.
 pub spec fn Surd.is_plus_or_minus(self, whole: Int, radicand: Int, denominator: Int) -> Bool {
   offset = @whole.value() - whole

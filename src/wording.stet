@@ -184,7 +184,7 @@ pub fn describe_every_gap(closed: Rail, slide: Slide, rays: [Ray]) -> Text {
     "of 0 or more"
   }
 
-  example = "For example, ? = 0 mm\n{describe(closed, rays, no_gap())}"
+  example = "For example, ? = 0 mm\n{describe(closed, rays, Surd.zero())}"
   "Every gap {range} brings the screen into focus.\n\n{example}"
 }
 
@@ -197,7 +197,7 @@ fn unsolved_heading(room: Distance?, would_focus: Bool) -> Text {
 
 // Says what's known without the unknown gap, which often shows why it has no answer.
 pub fn describe_unsolved(closed: Rail, slide: Slide, rays: [Ray], would_focus: Bool) -> Text {
-  stations = optics.stations_of(closed.mounts, rays, no_gap())
+  stations = optics.stations_of(closed.mounts, rays, Surd.zero())
   (earlier, held) = (stations[..slide.first], stations[slide.end..])
   var text = unsolved_heading(closed.room(slide), would_focus)
   before = optics.images(earlier, optics.next_lens_span(closed, slide))
@@ -219,5 +219,3 @@ pub fn describe_unsolved(closed: Rail, slide: Slide, rays: [Ray], would_focus: B
 
   text
 }
-
-pub fn no_gap() -> Surd { Surd.of(Integer.from_int(0)) }
