@@ -55,7 +55,7 @@ proof fn no_blur_is_focus(ray: Ray, layout: Layout) {
       == thin_lens.is_in_focus(layout.with_gap(gap.value()))
   } by {
     bench = layout.with_gap(gap.value())
-    thin_lens.no_height_is_focus(ray.beam(gap), thin_lens.image(bench, layout.steps.size))
+    thin_lens.no_height_is_focus(ray.with_gap(gap), thin_lens.image(bench, layout.steps.size))
   }
 }
 

@@ -136,7 +136,7 @@ pub proof fn image_is_textbooks(
   textbook: thin_lens.Image,
 ) {
   require image.is_formed_by(lens), traced.gives(gap, lens), gap.is_exactly(micrometers)
-  require traced.beam(micrometers).shows(textbook)
+  require traced.with_gap(micrometers).shows(textbook)
 
   claim match textbook {
     :infinity(_) => image is :at_infinity
@@ -145,29 +145,42 @@ pub proof fn image_is_textbooks(
       and found.magnification.value().is_fraction(height.top, height.bottom)
   }
 
-  beam = traced.beam(micrometers)
-  ray.crossing_is_beam(traced, gap, micrometers, lens)
+  bench_ray = traced.with_gap(micrometers)
+  ray.crossing_matches_ray(traced, gap, micrometers, lens)
   slope = lens.slope.value()
-  exact.same_fraction(slope, slope, beam.slope, beam.scale)
+  exact.same_fraction(slope, slope, bench_ray.slope, bench_ray.scale)
   if image is :finite(found) and textbook is :at(position, height) {
     (distance, magnification) = (found.distance.value(), found.magnification.value())
     exact.fractions_divide(
       distance,
       slope,
       lens.height.value().neg(),
-      beam.slope,
-      beam.scale,
-      -beam.height,
+      bench_ray.slope,
+      bench_ray.scale,
+      -bench_ray.height,
     )
-    exact.fractions_add(lens.position.value(), distance, beam.position, -beam.height, beam.slope)
+    exact.fractions_add(
+      lens.position.value(),
+      distance,
+      bench_ray.position,
+      -bench_ray.height,
+      bench_ray.slope,
+    )
     exact.equal_fractions(
       found.position.value(),
-      beam.position * beam.slope - beam.height,
-      beam.slope,
+      bench_ray.position * bench_ray.slope - bench_ray.height,
+      bench_ray.slope,
       position.top,
       position.bottom,
     )
-    exact.fractions_divide(magnification, slope, exact.whole(1), beam.slope, beam.scale, beam.scale)
+    exact.fractions_divide(
+      magnification,
+      slope,
+      exact.whole(1),
+      bench_ray.slope,
+      bench_ray.scale,
+      bench_ray.scale,
+    )
   }
 }
 
@@ -252,19 +265,19 @@ pub proof fn field_stop_is_at_image(
   micrometers: Length,
   textbook: thin_lens.Image,
 ) {
-  spec beam = traced.beam(micrometers)
+  spec bench_ray = traced.with_gap(micrometers)
 
-  require traced.gives(gap, station.ray), gap.is_exactly(micrometers), beam.shows(textbook)
+  require traced.gives(gap, station.ray), gap.is_exactly(micrometers), bench_ray.shows(textbook)
 
   claim station.is_field_stop()
     == (station.mount.part is :opening(_)
       and textbook is :at(position, _)
-      and position.top == beam.position * position.bottom)
+      and position.top == bench_ray.position * position.bottom)
 
   height = station.ray.height.value()
-  ray.crossing_is_beam(traced, gap, micrometers, station.ray)
-  exact.same_fraction(height, height, beam.height, beam.scale)
-  thin_lens.no_height_is_focus(beam, textbook)
+  ray.crossing_matches_ray(traced, gap, micrometers, station.ray)
+  exact.same_fraction(height, height, bench_ray.height, bench_ray.scale)
+  thin_lens.no_height_is_focus(bench_ray, textbook)
 }
 
 // Whether light that's `width` times as wide as the traced ray is high gets through this part.
@@ -359,7 +372,8 @@ pub proof fn magnification_is_textbooks(
   spec found = angular_magnification(object, last)
 
   require traced.gives(gap, last), gap.is_exactly(micrometers)
-  require traced.beam(micrometers).shows(textbook), angular_magnification(object, last) returns _
+  require traced.with_gap(micrometers).shows(textbook),
+    angular_magnification(object, last) returns _
 
   claim match textbook {
     :at(_, _) => found is none
@@ -369,9 +383,9 @@ pub proof fn magnification_is_textbooks(
     }
   }
 
-  beam = traced.beam(micrometers)
-  ray.crossing_is_beam(traced, gap, micrometers, last)
-  exact.same_fraction(last.slope.value(), last.slope.value(), beam.slope, beam.scale)
+  bench_ray = traced.with_gap(micrometers)
+  ray.crossing_matches_ray(traced, gap, micrometers, last)
+  exact.same_fraction(last.slope.value(), last.slope.value(), bench_ray.slope, bench_ray.scale)
   if found is some(exact_power) and textbook is :infinity(angle) {
     unaided = if object.place is :infinity { 1 } else { 250_000 }
     power = thin_lens.angular_magnification(object.place, angle)
@@ -379,14 +393,14 @@ pub proof fn magnification_is_textbooks(
       exact_power.value(),
       last.height.value(),
       exact.whole(unaided),
-      beam.height,
-      beam.scale,
-      unaided * beam.scale,
+      bench_ray.height,
+      bench_ray.scale,
+      unaided * bench_ray.scale,
     )
     exact.equal_fractions(
       exact_power.value(),
-      unaided * beam.scale,
-      beam.height,
+      unaided * bench_ray.scale,
+      bench_ray.height,
       power.top,
       power.bottom,
     )

@@ -10,7 +10,7 @@ import ./length { Length }
 import ./quadratic { Quadratic }
 import ./rail { Rail, Slide }
 import ./surd { Surd }
-import ./thin_lens { Beam }
+import ./thin_lens { BenchRay }
 
 // The ray at one position, in terms of the unknown gap. Its true height and slope are these divided
 // by `scale`, which keeps them whole numbers.
@@ -19,10 +19,10 @@ pub data Ray { position: Quadratic, height: Quadratic, slope: Quadratic, scale: 
 // The ray as it leaves a part, once the gap is known.
 pub data Crossing { position: Surd, height: Surd, slope: Surd }
 
-pub spec fn Ray.beam(self, gap: Length) -> Beam {
+pub spec fn Ray.with_gap(self, gap: Length) -> BenchRay {
   opaque
 
-  Beam {
+  BenchRay {
     position: @position.value(gap),
     height: @height.value(gap),
     slope: @slope.value(gap),
@@ -39,7 +39,7 @@ fn Ray.travel_to(edit self, position: Quadratic) {
   }
 
   claim every gap: Length {
-    @beam(gap) == (old self).beam(gap).moved_to(position.value(gap))
+    @with_gap(gap) == (old self).with_gap(gap).moved_to(position.value(gap))
   }
 
   @height = @height.add(position.sub(@position).mul(@slope))
@@ -68,7 +68,7 @@ fn Ray.refract(edit self, focal_length: FocalLength) {
   }
 
   claim every gap: Length {
-    @beam(gap) == (old self).beam(gap).bent(focal_length.value())
+    @with_gap(gap) == (old self).with_gap(gap).bent(focal_length.value())
   }
 
   @slope = @slope.scaled(focal_length).sub(@height)
@@ -80,7 +80,7 @@ fn Ray.refract(edit self, focal_length: FocalLength) {
 pub fn Ray.is_fixed(self) -> Bool {
   claim if result {
     every a: Length {
-      every b: Length { @beam(a) == @beam(b) }
+      every b: Length { @with_gap(a) == @with_gap(b) }
     }
   }
 
@@ -90,8 +90,8 @@ pub fn Ray.is_fixed(self) -> Bool {
 // Whether this ray is at the bench's part `at`, and shows the image that the textbook has there.
 pub spec fn Ray.leaves(self, bench: Bench, at: Int, gap: Length) -> Bool {
   0 <= at < bench.parts.size
-    and @beam(gap).position == bench.parts[at].position
-    and @beam(gap).shows(thin_lens.image(bench, at + 1))
+    and @with_gap(gap).position == bench.parts[at].position
+    and @with_gap(gap).shows(thin_lens.image(bench, at + 1))
 }
 
 // Whether these leave the layout's parts in turn, whatever length the unknown gap has.
@@ -120,7 +120,7 @@ pub fn follow(rail: Rail, slide: Slide?) -> List<Ray> {
   var rays = List<Ray>()
   for at, mount in rail.mounts {
     invariant every gap: Length {
-      ray.beam(gap).shows(thin_lens.image(rail.with_gap(slide, gap.value()), at))
+      ray.with_gap(gap).shows(thin_lens.image(rail.with_gap(slide, gap.value()), at))
     }
 
     position = if slide is some(moving) and moving.has(at) {
@@ -135,9 +135,9 @@ pub fn follow(rail: Rail, slide: Slide?) -> List<Ray> {
     if mount.part is :lens(focal_length) { ray.refract(focal_length) }
     prove every gap: Length { ray.leaves(rail.with_gap(slide, gap.value()), at, gap) } by {
       shown = thin_lens.image(rail.with_gap(slide, gap.value()), at)
-      thin_lens.going_straight_keeps_image(before.beam(gap), shown, position.value(gap))
+      thin_lens.going_straight_keeps_image(before.with_gap(gap), shown, position.value(gap))
       if mount.part is :lens(focal_length) {
-        thin_lens.bending_moves_image(arriving.beam(gap), shown, focal_length.value())
+        thin_lens.bending_moves_image(arriving.with_gap(gap), shown, focal_length.value())
       }
     }
 
@@ -166,15 +166,15 @@ pub fn Ray.at(self, gap: Surd) -> Crossing {
   Crossing { position: @position.at(gap), height: height.mul(unscale), slope: slope.mul(unscale) }
 }
 
-pub spec fn Crossing.is_beam(self, beam: Beam) -> Bool {
-  @position.value().is_fraction(beam.position, 1)
-    and @height.value().is_fraction(beam.height, beam.scale)
-    and @slope.value().is_fraction(beam.slope, beam.scale)
+pub spec fn Crossing.matches(self, ray: BenchRay) -> Bool {
+  @position.value().is_fraction(ray.position, 1)
+    and @height.value().is_fraction(ray.height, ray.scale)
+    and @slope.value().is_fraction(ray.slope, ray.scale)
 }
 
-pub proof fn crossing_is_beam(ray: Ray, gap: Surd, n: Length, crossing: Crossing) {
-  require gap.is_exactly(n), ray.gives(gap, crossing), ray.beam(n).scale != 0
-  claim crossing.is_beam(ray.beam(n))
+pub proof fn crossing_matches_ray(ray: Ray, gap: Surd, n: Length, crossing: Crossing) {
+  require gap.is_exactly(n), ray.gives(gap, crossing), ray.with_gap(n).scale != 0
+  claim crossing.matches(ray.with_gap(n))
 
   (x, scale) = (gap.value(), ray.scale.value())
 
@@ -212,10 +212,10 @@ pub fn Crossing.distance_to_axis(self) -> Surd? { @height.neg().div(@slope) }
 
 // Whether it's at the bench's last part, and shows the textbook's last image.
 pub spec fn Crossing.ends(self, bench: Bench) -> Bool {
-  bench.parts.last() is some(last) and any beam: Beam {
-    @is_beam(beam)
-      and beam.position == last.position
-      and beam.shows(thin_lens.image(bench, bench.parts.size))
+  bench.parts.last() is some(last) and any ray: BenchRay {
+    @matches(ray)
+      and ray.position == last.position
+      and ray.shows(thin_lens.image(bench, bench.parts.size))
   }
 }
 
@@ -226,7 +226,7 @@ pub fn last_crossing(rail: Rail) -> Crossing {
   traced = follow(rail, none).last() else panic("a layout has a part")
   zero_gap = Integer.from_int(0)
   crossing = traced.at(Surd.of(zero_gap))
-  proof crossing_is_beam(traced, Surd.of(zero_gap), zero_gap, crossing)
+  proof crossing_matches_ray(traced, Surd.of(zero_gap), zero_gap, crossing)
   crossing
 }
 
@@ -247,23 +247,28 @@ pub proof fn last_image_is_textbooks(last: Crossing, distance: Surd?, bench: Ben
 
   claim leads_to(distance, last, bench.parts[bench.parts.size - 1].position, image)
 
-  prove every beam: Beam {
-    if last.is_beam(beam) and beam.shows(image) { leads_to(distance, last, beam.position, image) }
+  prove every ray: BenchRay {
+    if last.matches(ray) and ray.shows(image) { leads_to(distance, last, ray.position, image) }
   } by {
-    axis_is_met_at_image(last, distance, beam, image)
+    axis_is_met_at_image(last, distance, ray, image)
   }
 }
 
-proof fn axis_is_met_at_image(last: Crossing, distance: Surd?, beam: Beam, image: thin_lens.Image) {
-  require last.is_beam(beam), beam.shows(image), last.distance_to_axis() == distance
-  claim leads_to(distance, last, beam.position, image)
+proof fn axis_is_met_at_image(
+  last: Crossing,
+  distance: Surd?,
+  ray: BenchRay,
+  image: thin_lens.Image,
+) {
+  require last.matches(ray), ray.shows(image), last.distance_to_axis() == distance
+  claim leads_to(distance, last, ray.position, image)
 
   (slope, drop) = (last.slope.value(), last.height.value().neg())
-  exact.same_fraction(slope, slope, beam.slope, beam.scale)
+  exact.same_fraction(slope, slope, ray.slope, ray.scale)
   if distance is some(ahead) and image is :at(position, _) {
-    top = position.top - beam.position * position.bottom
-    exact.fractions_divide(ahead.value(), slope, drop, beam.slope, beam.scale, -beam.height)
-    exact.equal_fractions(ahead.value(), -beam.height, beam.slope, top, position.bottom)
-    exact.fractions_add(last.position.value(), ahead.value(), beam.position, top, position.bottom)
+    top = position.top - ray.position * position.bottom
+    exact.fractions_divide(ahead.value(), slope, drop, ray.slope, ray.scale, -ray.height)
+    exact.equal_fractions(ahead.value(), -ray.height, ray.slope, top, position.bottom)
+    exact.fractions_add(last.position.value(), ahead.value(), ray.position, top, position.bottom)
   }
 }

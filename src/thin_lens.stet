@@ -77,12 +77,12 @@ pub spec fn is_in_focus(bench: Bench) -> Bool {
     and position.top == screen.position * position.bottom
 }
 
-// A ray at `position`, whose true height and slope are these divided by `scale`.
-pub spec data Beam { position: Int, height: Int, slope: Int, scale: Int }
+// One ray at `position` on a Bench, whose true height and slope are these divided by `scale`.
+pub spec data BenchRay { position: Int, height: Int, slope: Int, scale: Int }
 
 // Whether it meets the axis at the image, and its slope there is 1 over the image's height. For an
 // image at infinity, it's parallel to the axis, at a height of -1 over the image's angle.
-pub spec fn Beam.shows(self, shown: Image) -> Bool {
+pub spec fn BenchRay.shows(self, shown: Image) -> Bool {
   opaque
 
   @scale != 0 and match shown {
@@ -93,20 +93,20 @@ pub spec fn Beam.shows(self, shown: Image) -> Bool {
   }
 }
 
-pub spec fn Beam.moved_to(self, position: Int) -> Beam {
-  Beam { ..self, position, height: @height + (position - @position) * @slope }
+pub spec fn BenchRay.moved_to(self, position: Int) -> BenchRay {
+  BenchRay { ..self, position, height: @height + (position - @position) * @slope }
 }
 
-pub spec fn Beam.bent(self, f: Int) -> Beam {
-  Beam { ..self, height: @height * f, slope: @slope * f - @height, scale: @scale * f }
+pub spec fn BenchRay.bent(self, f: Int) -> BenchRay {
+  BenchRay { ..self, height: @height * f, slope: @slope * f - @height, scale: @scale * f }
 }
 
-pub proof fn going_straight_keeps_image(beam: Beam, shown: Image, position: Int) {
-  require beam.shows(shown)
-  claim beam.moved_to(position).shows(shown)
+pub proof fn going_straight_keeps_image(ray: BenchRay, shown: Image, position: Int) {
+  require ray.shows(shown)
+  claim ray.moved_to(position).shows(shown)
 }
 
-pub proof fn bending_moves_image(before: Beam, shown: Image, f: Int) {
+pub proof fn bending_moves_image(before: BenchRay, shown: Image, f: Int) {
   require before.shows(shown), f != 0
   claim before.bent(f).shows(shown.through(before.position, f))
 
@@ -117,8 +117,8 @@ pub proof fn bending_moves_image(before: Beam, shown: Image, f: Int) {
   }
 }
 
-pub proof fn no_height_is_focus(beam: Beam, shown: Image) {
-  require beam.shows(shown)
-  claim (beam.height == 0)
-    == (shown is :at(position, _) and position.top == beam.position * position.bottom)
+pub proof fn no_height_is_focus(ray: BenchRay, shown: Image) {
+  require ray.shows(shown)
+  claim (ray.height == 0)
+    == (shown is :at(position, _) and position.top == ray.position * position.bottom)
 }
