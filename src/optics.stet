@@ -50,16 +50,19 @@ pub fn next_lens_span(closed: Rail, slide: Slide) -> Span? {
   Span { nearest, farthest: Surd.of(closed.moved(slide, room).mounts[at].position) }
 }
 
-// The distance is from the lens, and the magnification is from the object, through every lens so
-// far. That's negative if the image is inverted. For a distant object, it's the image's height for
-// each radian, which is minus the combined focal length.
-pub data Finite { position: Surd, distance: Surd, magnification: Surd, kind: Kind }
+// The distance is from the lens. The relative height is the image's height over the object's size,
+// and is negative if the image is inverted. A near object's size is a height, which makes that the
+// magnification. A distant one's is an angle, in radians.
+pub data Finite { position: Surd, distance: Surd, relative_height: Surd, kind: Kind }
+
+// For a distant object's image, returns the effective focal length of all the lenses so far.
+pub fn Finite.combined_focal_length(self) -> Surd { @relative_height.neg() }
 
 // Returns none unless the object has a size. It's positive, whichever way up the image is.
 pub fn Finite.height(self, object: Object) -> Surd? {
   size = try object.size
   unit = Integer.from_int(if object.is_distant() { microradians_per_radian } else { 1 })
-  Surd.fraction(size, unit).mul(@magnification.abs())
+  Surd.fraction(size, unit).mul(@relative_height.abs())
 }
 
 pub type Image = finite(Finite) | at_infinity
@@ -86,7 +89,7 @@ pub spec fn Image.is_formed_by(self, lens: Crossing) -> Bool {
   slope.sign() != 0
     and image.distance.value().times(slope).is_same(lens.height.value().neg())
     and image.position.value() == lens.position.value().plus(image.distance.value())
-    and image.magnification.value().times(slope).is_same(exact.whole(1))
+    and image.relative_height.value().times(slope).is_same(exact.whole(1))
 }
 
 fn image_after(lens: Crossing, next_lens: Span?) -> Image {
@@ -97,11 +100,12 @@ fn image_after(lens: Crossing, next_lens: Span?) -> Image {
   position = lens.position.add(distance)
 
   // An image's height times the ray's slope there is the same for every image, and for the object.
-  magnification = Surd.of(Integer.from_int(1)).div(lens.slope) else panic("the ray isn't parallel")
+  relative_height =
+    Surd.of(Integer.from_int(1)).div(lens.slope) else panic("the ray isn't parallel")
   :finite(Finite {
     position,
     distance,
-    magnification,
+    relative_height,
     kind: image_kind(distance, position, next_lens),
   })
 }
@@ -142,7 +146,7 @@ pub proof fn image_is_textbooks(
     :infinity(_) => image is :at_infinity
     :at(position, height) => image is :finite(found)
       and found.position.value().is_fraction(position.top, position.bottom)
-      and found.magnification.value().is_fraction(height.top, height.bottom)
+      and found.relative_height.value().is_fraction(height.top, height.bottom)
   }
 
   bench_ray = traced.with_gap(micrometers)
@@ -150,7 +154,7 @@ pub proof fn image_is_textbooks(
   slope = lens.slope.value()
   exact.same_fraction(slope, slope, bench_ray.slope, bench_ray.scale)
   if image is :finite(found) and textbook is :at(position, height) {
-    (distance, magnification) = (found.distance.value(), found.magnification.value())
+    (distance, relative_height) = (found.distance.value(), found.relative_height.value())
     exact.fractions_divide(
       distance,
       slope,
@@ -174,7 +178,7 @@ pub proof fn image_is_textbooks(
       position.bottom,
     )
     exact.fractions_divide(
-      magnification,
+      relative_height,
       slope,
       exact.whole(1),
       bench_ray.slope,
@@ -285,10 +289,9 @@ pub spec fn Station.passes(self, width: Exact) -> Bool {
   exact.whole(1).compare(width.times(@fill())) >= 0
 }
 
-// Returns the diameter, before the first part, of the widest beam from a distant object that gets
-// through `stop`. For a near object, it's the angle of the widest cone. Either way, the light is
-// that many times as wide as the traced ray is high, all along the rail.
-pub fn beam_in(stop: Station) -> Surd {
+// The light that just fills `stop` is this many times as wide as the traced ray is high, all along
+// the rail.
+pub fn spread(stop: Station) -> Surd {
   claim result.value().times(stop.fill()).is_same(exact.whole(1))
   claim result.value().has_radicand(stop.ray.height.radicand.value())
 
@@ -299,11 +302,21 @@ pub fn beam_in(stop: Station) -> Surd {
   width
 }
 
+// Returns the diameter, before the first part, of the widest parallel beam that gets through
+// `stop`. Returns none for a near object, whose light comes in as a cone.
+pub fn beam_in(object: Object, stop: Station) -> Surd? {
+  claim (result is not none) == (object.place is :infinity)
+  claim if result is some(diameter) { diameter == spread(stop) }
+
+  // A distant object's ray comes in at a height of 1.
+  if object.is_distant() { some(spread(stop)) } else { none }
+}
+
 // Returns the diameter at `last` of the light from the object's foot that just fills `stop`.
 pub fn beam_out(stop: Station, last: Crossing) -> Surd {
-  claim result.value() == beam_in(stop).value().times(last.height.value().abs())
+  claim result.value() == spread(stop).value().times(last.height.value().abs())
 
-  beam_in(stop).mul(last.height.abs())
+  spread(stop).mul(last.height.abs())
 }
 
 // Returns none unless the light leaves parallel. It's negative if the image is inverted.
@@ -323,10 +336,10 @@ pub fn angular_magnification(object: Object, last: Crossing) -> Surd? {
   Surd.of(unaided).div(last.height) else panic("the ray isn't the axis")
 }
 
-// A beam that's as wide as `beam_in` gets through every opening, and no wider one does.
-pub proof fn beam_in_is_widest(stations: [Station], stop: Station, width: Surd, r: Int) {
+// Light with a stop's `spread` gets through every opening, and no wider light does.
+pub proof fn spread_is_widest(stations: [Station], stop: Station, width: Surd, r: Int) {
   require every station in stations { station.ray.height.value().has_radicand(r) }, r >= 0
-  require stations.has(stop), is_stop(stop, stations), beam_in(stop) == width
+  require stations.has(stop), is_stop(stop, stations), spread(stop) == width
 
   claim every station in stations { station.passes(width.value()) } by {
     fuller_opening_passes_less(stop, station, width.value(), r)
@@ -348,7 +361,7 @@ pub proof fn widths_give_magnification(
   power: Surd,
   r: Int,
 ) {
-  spec width_in = beam_in(stop).value()
+  spec width_in = spread(stop).value()
   spec width_out = beam_out(stop, last).value()
 
   require object.place is :infinity, angular_magnification(object, last) == some(power)
@@ -361,7 +374,7 @@ pub proof fn widths_give_magnification(
 }
 
 // The angular magnification is the textbook's, if the unknown gap is a whole number of micrometers.
-pub proof fn magnification_is_textbooks(
+pub proof fn angular_magnification_is_textbooks(
   object: Object,
   last: Crossing,
   traced: Ray,

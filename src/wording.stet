@@ -11,16 +11,16 @@ import ./rail { Mount, Rail, Slide }
 import ./ray { Crossing, Ray }
 import ./surd { Surd }
 
-fn scale_text(magnification: Surd, object: Object) -> Text {
-  if not object.is_distant() { return size_text(magnification) }
+fn scale_text(image: Finite, object: Object) -> Text {
+  if not object.is_distant() { return size_text(image.relative_height) }
 
-  combined_focal_length = magnification.neg()
-  sign = if combined_focal_length.sign() > 0 { "+" } else { "" }
-  "{sign}{extent_text(combined_focal_length)}"
+  combined = image.combined_focal_length()
+  sign = if combined.sign() > 0 { "+" } else { "" }
+  "{sign}{extent_text(combined)}"
 }
 
-fn way_up(magnification: Surd) -> Str {
-  if magnification.sign() < 0 { "inverted" } else { "upright" }
+fn way_up(signed_size: Surd) -> Str {
+  if signed_size.sign() < 0 { "inverted" } else { "upright" }
 }
 
 table kind_text(kind: Kind) -> Str {
@@ -35,11 +35,11 @@ fn finite_cells(image: Finite, object: Object) -> List<Text> {
   var cells: List<Text> = [
     length.text(image.position.rounded()),
     length.signed_text(image.distance.rounded()),
-    scale_text(image.magnification, object),
+    scale_text(image, object),
   ]
 
   if image.height(object) is some(height) { cells.push(extent_text(height)) }
-  cells + ["{way_up(image.magnification)}, {kind_text(image.kind)}"]
+  cells + ["{way_up(image.relative_height)}, {kind_text(image.kind)}"]
 }
 
 fn image_row(lens: Mount, image: Image, object: Object) -> List<Text> {
@@ -87,8 +87,8 @@ fn opening_lines(stations: [Station], stops: [Station]) -> Text {
 // Stops that tie all pass the same light, so any one of them will do.
 fn beam_lines(object: Object, stops: [Station], last: Crossing) -> Text {
   var text = ""
-  if object.is_distant() and stops.first() is some(stop) {
-    text.add("Beam in: {extent_text(optics.beam_in(stop))} mm wide.\n")
+  if stops.first() is some(stop) and optics.beam_in(object, stop) is some(diameter) {
+    text.add("Beam in: {extent_text(diameter)} mm wide.\n")
   }
 
   power = optics.angular_magnification(object, last) else return text
