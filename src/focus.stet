@@ -4,6 +4,7 @@ import ./exact
 import ./layout { Layout }
 import ./length { Distance, Length }
 import ./quadratic { Quadratic }
+import ./rail { is_within }
 import ./ray { Ray }
 import ./surd { Surd }
 import ./thin_lens
@@ -14,13 +15,9 @@ pub type Focus =
   | no_fit  // Only a gap that's negative, or longer than there's room for, would do it.
   | impossible
 
-// Whether the gap is at least 0, and at most the room that there is.
+// What `is_within` says of a whole gap, for one that may be a fraction or have a root in it.
 pub spec fn is_possible(gap: Surd, room: Distance?) -> Bool {
   gap.excess(0) >= 0 and if room is some(most) { gap.excess(most.value()) <= 0 } else { true }
-}
-
-pub spec fn is_within(gap: Length, room: Distance?) -> Bool {
-  gap.value() >= 0 and if room is some(most) { gap.value() <= most.value() } else { true }
 }
 
 // The screen is in focus where this is 0. `last` is the ray as it leaves the last mount, which is
@@ -45,7 +42,9 @@ pub spec fn is_blur_in(blur: Quadratic, layout: Layout) -> Bool {
 }
 
 pub spec fn is_room_in(room: Distance?, layout: Layout) -> Bool {
-  every gap: Length { is_within(gap, room) == layout.has_room_for(gap.value()) }
+  every gap: Length {
+    is_within(gap.value(), room) == layout.has_room_for(gap.value())
+  }
 }
 
 proof fn no_blur_is_focus(ray: Ray, layout: Layout) {
@@ -118,7 +117,7 @@ pub fn solve(blur: Quadratic, room: Distance?) -> Focus {
   }
 
   claim every x: Length {
-    if blur.value(x) == 0 and is_within(x, room) {
+    if blur.value(x) == 0 and is_within(x.value(), room) {
       result is :every_gap or (result is :gaps(gaps) and any gap in gaps { gap.is_exactly(x) })
     }
   }
@@ -128,7 +127,7 @@ pub fn solve(blur: Quadratic, room: Distance?) -> Focus {
   roots = blur.roots()
   prove every x: Length {
     every root in roots {
-      if root.is_exactly(x) and is_within(x, room) { is_possible(root, room) }
+      if root.is_exactly(x) and is_within(x.value(), room) { is_possible(root, room) }
     }
   } by {
     surd.whole_number_has_no_excess(root, x)
@@ -188,8 +187,7 @@ pub proof fn verdict_is_textbooks(found: Focus, ray: Ray, room: Distance?, layou
 pub fn shown(gap: Surd, room: Distance?) -> Length {
   proved require is_possible(gap, room)
   claim gap.rounds_to(result.value())
-  claim result.value() >= 0
-  claim if room is some(most) { result.value() <= most.value() }
+  claim is_within(result.value(), room)
 
   rounded = gap.rounded()
   proof surd.excess_falls(gap, rounded.value() + 1, 0)

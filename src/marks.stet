@@ -3,7 +3,7 @@
 import ./focus
 import ./layout { Extent }
 import ./length { Distance, Length }
-import ./rail { Rail, Slide }
+import ./rail { Rail, Slide, is_within }
 import ./surd { Surd }
 
 // The distance between marks. The first is at the rail's 0.
@@ -45,10 +45,6 @@ spec fn is_mark(position: Int, pitch: Pitch) -> Bool {
   position % pitch.value() == 0
 }
 
-spec fn fits(gap: Int, room: Distance?) -> Bool {
-  gap >= 0 and if room is some(most) { gap <= most.value() } else { true }
-}
-
 // Whether `exact` is on `chosen`'s side of the point halfway to `other`. That point itself counts
 // for the higher of the two.
 spec fn favors(exact: Surd, chosen: Int, other: Int) -> Bool {
@@ -57,9 +53,9 @@ spec fn favors(exact: Surd, chosen: Int, other: Int) -> Bool {
 
 // Whether the gap `chosen` fits and reaches a mark from `start`, and no other such gap is better.
 spec fn is_best(chosen: Int, exact: Surd, start: Int, room: Distance?, pitch: Pitch) -> Bool {
-  is_mark(start + chosen, pitch) and fits(chosen, room) and every position: Length {
+  is_mark(start + chosen, pitch) and is_within(chosen, room) and every position: Length {
     other = position.value() - start
-    if is_mark(position.value(), pitch) and fits(other, room) { favors(exact, chosen, other) }
+    if is_mark(position.value(), pitch) and is_within(other, room) { favors(exact, chosen, other) }
   }
 }
 
@@ -80,7 +76,7 @@ spec fn names_nearer_mark(
   pitch: Pitch,
 ) -> Bool {
   (if named is some(mark) {
-    mark.value() >= 0 and not fits(mark.value() - start, room)
+    mark.value() >= 0 and not is_within(mark.value() - start, room)
   } else {
     true
   })
@@ -92,7 +88,7 @@ spec fn names_nearer_mark(
 
 spec fn no_mark_fits(start: Int, room: Distance?, pitch: Pitch) -> Bool {
   every position: Length {
-    not (is_mark(position.value(), pitch) and fits(position.value() - start, room))
+    not (is_mark(position.value(), pitch) and is_within(position.value() - start, room))
   }
 }
 
@@ -110,7 +106,7 @@ fn best_gap(exact: Surd, start: Distance, room: Distance?, pitch: Pitch) -> (Dis
   claim if result is none { no_mark_fits(start.value(), room, pitch) }
 
   below = exact.floor()
-  prove fits(below.value(), room) by {
+  prove is_within(below.value(), room) by {
     surd.excess_falls(exact, below.value() + 1, 0)
     if room is some(most) { surd.excess_falls(exact, most.value(), below.value()) }
   }
@@ -124,7 +120,9 @@ fn best_gap(exact: Surd, start: Distance, room: Distance?, pitch: Pitch) -> (Dis
   best = try (if_room_for(nearer, room) else if_room_for(farther, room))
   prove every position: Length {
     other = position.value() - start.value()
-    if is_mark(position.value(), pitch) and fits(other, room) { favors(exact, best.value(), other) }
+    if is_mark(position.value(), pitch) and is_within(other, room) {
+      favors(exact, best.value(), other)
+    }
   } by {
     surd.floor_bounds_halves(exact, below.value(), best.value() + position.value() - start.value())
   }
@@ -157,7 +155,7 @@ fn last_mark_up_to(position: Length, pitch: Pitch) -> Length {
 }
 
 fn if_room_for(gap: Length, room: Distance?) -> Distance? {
-  claim (result is not none) == fits(gap.value(), room)
+  claim (result is not none) == is_within(gap.value(), room)
 
   if gap.sign() < 0 or (room is some(most) and gap.compare(most) > 0) { return none }
   some(gap)

@@ -112,6 +112,13 @@ pub fn Rail.room(self, slide: Slide) -> Distance? {
   if slide.end < @mounts.size { some(@gap_before(slide.end)) } else { none }
 }
 
+// Whether a gap of whole micrometers fits in a slide's room. This is how every claim says so. Keep
+// it apart from the code that it checks, such as `fits` in focus.stet and `if_room_for` in
+// marks.stet.
+pub spec fn is_within(gap: Int, room: Distance?) -> Bool {
+  gap >= 0 and if room is some(most) { gap <= most.value() } else { true }
+}
+
 // Where the parts are once the slide has moved by `gap`.
 pub spec fn Rail.with_gap(self, slide: Slide?, gap: Int) -> Bench {
   parts = range_list(0, @mounts.size).map(at => {
@@ -123,7 +130,7 @@ pub spec fn Rail.with_gap(self, slide: Slide?, gap: Int) -> Bench {
 }
 
 pub fn Rail.moved(self, slide: Slide, distance: Distance) -> Rail {
-  proved require if @room(slide) is some(room) { distance.value() <= room.value() }
+  proved require is_within(distance.value(), @room(slide))
   claim result.object == @object and result.with_gap(none, 0) == @with_gap(slide, distance.value())
 
   var mounts = List<Mount>()
@@ -154,9 +161,7 @@ pub proof fn slide_follows_layout(layout: Layout, rail: Rail, slide: Slide?) {
 
   claim every gap: Length {
     if slide is some(moving) {
-      layout.has_room_for(gap.value())
-        == (gap.value() >= 0
-          and if rail.room(moving) is some(most) { gap.value() <= most.value() } else { true })
+      layout.has_room_for(gap.value()) == is_within(gap.value(), rail.room(moving))
     }
   }
 }
