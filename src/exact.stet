@@ -1,6 +1,6 @@
 // Numbers with a square root in them, as claims speak of them. None of this runs.
 
-part proofs/exact
+part proofs/exact, promises/exact
 
 // The number (whole + multiple * √radicand) / denominator.
 pub spec data Exact { whole: Int, multiple: Int, radicand: Int, denominator: Int }
@@ -120,19 +120,6 @@ pub proof fn order_is_transitive(x: Exact, y: Exact, z: Exact) {
     prove b * z.denominator + d * x.denominator == f * y.denominator
     scaling_keeps_sign(e, f, r, y.denominator)
   }
-}
-
-// The arithmetic agrees with the order, which is defined without it.
-pub proof fn signs_follow_arithmetic(x: Exact, y: Exact) {
-  require x.shares_root(y), x.sign() >= 0, y.sign() >= 0
-
-  claim x.neg().sign() == -x.sign()
-  claim x.plus(y).sign() == max(x.sign(), y.sign())
-  claim x.times(y).sign() >= 0
-
-  r = if x.multiple == 0 { y.radicand } else { x.radicand }
-  weighted_sum_sign(x.whole, x.multiple, y.denominator, y.whole, y.multiple, x.denominator, r)
-  product_is_not_negative(x.whole, x.multiple, y.whole, y.multiple, r)
 }
 
 pub proof fn signs_multiply(x: Exact, y: Exact, r: Int) {

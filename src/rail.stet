@@ -1,5 +1,7 @@
 // A layout as positions along the rail, and the conversions to and from gaps.
 
+part promises/rail
+
 import ./layout { Bench, Layout, Object, Part, Placed, Spacing, Step }
 import ./length { Distance, Length }
 
@@ -172,20 +174,5 @@ proof fn gap_moves_slide(layout: Layout, slide: Slide?, gap: Int) {
   claim every count in 0..=layout.steps.size {
     shift = if slide is some(moving) and moving.first < count <= moving.end { gap } else { 0 }
     layout.reach(count, gap) == layout.reach(count, 0) + shift
-  }
-}
-
-// Converting gaps to rail positions and back always succeeds, and gives the same layout.
-pub proof fn gaps_come_back(layout: Layout) {
-  require layout.steps.all(step => step.spacing is :gap(_))
-
-  claim Rail.of(Rail.of(layout).as_positions()).as_gaps() == layout
-
-  rail = Rail.of(layout)
-  positions = rail.as_positions()
-  prove every at in 0..=layout.steps.size { positions.reach(at, 0) == layout.reach(at, 0) }
-  again = Rail.of(positions)
-  prove every at, step in layout.steps { again.as_gaps().steps[at] == step } by {
-    if step.spacing is :gap(gap) { gap.equals_by_value(again.gap_before(at)) }
   }
 }
