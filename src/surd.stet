@@ -1,6 +1,8 @@
 // Exact numbers with one square root in them, which is what solving for a gap gives. With floats,
 // rounding would decide whether an image is at infinity, or whether a gap of 0 is negative.
 
+part proofs/surd
+
 import big { Integer }
 import ./exact { Exact, signed_square, signed_square_keeps_order }
 
@@ -191,14 +193,6 @@ pub spec fn Surd.excess(self, n: Int) -> Int {
     + signed_square(@multiple.value()) * @radicand.value()
 }
 
-pub proof fn excess_falls(number: Surd, low: Int, high: Int) {
-  claim if low < high { number.excess(low) > number.excess(high) }
-}
-
-pub proof fn whole_number_has_no_excess(number: Surd, n: Integer) {
-  claim if number.is_exactly(n) { number.excess(n.value()) == 0 }
-}
-
 // Returns -1, 0 or 1, as this number is less than, equal to or greater than `n`.
 pub fn Surd.compare(self, n: Integer) -> Int {
   claim result == @excess(n.value()).sign()
@@ -257,30 +251,6 @@ pub spec fn Surd.rounds_to(self, n: Int) -> Bool {
   opaque
 
   @excess_over_halves(2 * n - 1) >= 0 and @excess_over_halves(2 * n + 1) <= 0
-}
-
-proof fn excess_over_halves_falls(number: Surd, low: Int, high: Int) {
-  claim if low <= high {
-    number.excess_over_halves(low) >= number.excess_over_halves(high)
-  }
-}
-
-// Only the half that's just above a number's floor can be on either side of the number.
-pub proof fn floor_bounds_halves(number: Surd, floor: Int, halves: Int) {
-  require number.excess(floor) >= 0, number.excess(floor + 1) < 0
-  claim halves == 2 * floor + 1 or (number.excess_over_halves(halves) >= 0) == (halves <= 2 * floor)
-
-  // Count the floor and the next whole number in halves, and work outward from each.
-  halves_agree(number, floor)
-  halves_agree(number, floor + 1)  // The prover can find this one by itself.
-  excess_over_halves_falls(number, halves, 2 * floor)
-  excess_over_halves_falls(number, 2 * (floor + 1), halves)
-}
-
-proof fn halves_agree(number: Surd, n: Int) {
-  claim number.excess_over_halves(2 * n) == 4 * number.excess(n)
-  claim number.excess_over_halves(2 * n - 1) > number.excess_over_halves(2 * n)
-  claim number.excess_over_halves(2 * n) > number.excess_over_halves(2 * n + 1)
 }
 
 // Returns the nearest whole number, and rounds a half away from 0.
