@@ -1,3 +1,5 @@
+// Runs the whole command. The tests are grouped by subject, so put a new one under its heading.
+
 import server/scenarios { CommandResult, run_command }
 
 fn with_tool(scene: fn()) { scenarios.run(main, autostart: false, scene) }
@@ -13,6 +15,94 @@ fn expect_no_answer(arguments: Str, stdout: Str) { expect_report(arguments, stdo
 fn refusal(reason: Str) -> CommandResult {
   CommandResult { exit_code: 2, stderr: "bench: {reason}\n" }
 }
+
+// ---- The command line and its help
+
+test "a line is rewritten both ways, with or without quotes" with scenarios {
+  with_tool(() => {
+    expected = run_command("'O 150 S'")
+    expect expected.stdout.starts_with("Gaps: O 150 S\nRail: O@0 S@150\n")
+    expect run_command("O@0 S@150") == expected
+  })
+}
+
+test "--marks is written as any length is, before the layout or after it" with scenarios {
+  with_tool(() => {
+    expected = run_command("--marks 0.5 'O 130 L+100 ? S'")
+    expect expected.stdout.contains("Nearest mark: O@0 L+100@130 S@563.5\n")
+    for pitch in [".5", "+0.5", "00.50000"] {
+      expect run_command("'O 130 L+100 ? S' --marks {pitch}") == expected
+    }
+  })
+}
+
+test "the help shows the usage" with scenarios {
+  with_tool(() => { expect run_command("--help").stdout.contains("usage") })
+}
+
+test "the help shows a telescope that works" with scenarios {
+  telescope = "'O@inf A25 0 L+200 ? L+50 S@inf'"
+  with_tool(() => {
+    expect run_command("--help").stdout.contains(telescope)
+    expect run_command(telescope).stdout.contains("Angular magnification: -4 (inverted).")
+  })
+}
+
+test "the help shows a use of --marks that works" with scenarios {
+  example = "--marks 5 'O ? L+100 S@500'"
+  with_tool(() => {
+    expect run_command("--help").stdout.contains(example)
+    expect run_command(example).stdout.contains("Nearest mark: O@0 L+100@140 S@500\n")
+  })
+}
+
+test "it exits with 1 only if the unknown gap has no answer" with scenarios {
+  with_tool(() => {
+    expect run_command("'O 50 L+100 ? S'").exit_code == 1
+    expect run_command("'O 100 L+100 ? S'").exit_code == 1
+    expect run_command("'O 100 L+100 ? L+50 50 S'").exit_code == 0
+    expect run_command("'O 50 L+100 20 S'").exit_code == 0
+  })
+}
+
+// ---- Refusals
+
+test "a mistake is refused with its reason" with scenarios {
+  with_tool(() => {
+    expect run_command("O -5 S")
+      == refusal("word 2, '-5': a gap or a rail position can't be negative")
+    expect run_command("O 150 L+100 S@90")
+      == refusal("'S@90' is out of order: the line before it reaches 150")
+    expect run_command("' '") == refusal("the layout is empty. Try 'O 150 L+100 80 A12 ? S'")
+    expect run_command("").exit_code == 2
+  })
+}
+
+test "a misused inf is refused with its reason" with scenarios {
+  with_tool(() => {
+    expect run_command("'O@inf A5 S@inf'")
+      == refusal("word 1, 'O@inf': a layout with inf needs a lens")
+    expect run_command("'O@-inf L+100'")
+      == refusal("word 1, 'O@-inf': infinity can only be written as O@inf or S@inf")
+    expect run_command("'O 100 L+100 5 S@inf'")
+      == refusal("word 5, 'S@inf': S@inf takes no gap: put it right after the last lens or opening")
+  })
+}
+
+test "--marks is refused unless it's a length of more than 0" with scenarios {
+  reason = "--marks must be more than 0 millimeters, with at most three decimal places (see --help)"
+  with_tool(() => {
+    for pitch in ["0", "-0", "0.000", "-5", "1.0001", "5mm", "1e3", "inf", ".", ""] {
+      expect run_command("--marks '{pitch}' 'O 150 L+100 ? S'") == refusal(reason)
+    }
+
+    expect run_command("--marks 0 'O 150 S'") == refusal(reason)
+    expect run_command("--marks 'O 150 L+100 ? S'")
+      == refusal("--marks needs a length and a layout. Try --marks 5 'O ? L+100 S@500'")
+  })
+}
+
+// ---- Images and solved gaps, with both ends on the rail
 
 test "the spec's line is solved" with scenarios {
   expect_report(
@@ -34,34 +124,7 @@ test "the spec's line is solved" with scenarios {
   )
 }
 
-test "it exits with 1 only if the unknown gap has no answer" with scenarios {
-  with_tool(() => {
-    expect run_command("'O 50 L+100 ? S'").exit_code == 1
-    expect run_command("'O 100 L+100 ? S'").exit_code == 1
-    expect run_command("'O 100 L+100 ? L+50 50 S'").exit_code == 0
-    expect run_command("'O 50 L+100 20 S'").exit_code == 0
-  })
-}
-
-test "a line is rewritten both ways, with or without quotes" with scenarios {
-  with_tool(() => {
-    expected = run_command("'O 150 S'")
-    expect expected.stdout.starts_with("Gaps: O 150 S\nRail: O@0 S@150\n")
-    expect run_command("O@0 S@150") == expected
-  })
-}
-
-test "a mistake is refused with its reason" with scenarios {
-  with_tool(() => {
-    expect run_command("O -5 S")
-      == refusal("word 2, '-5': a gap or a rail position can't be negative")
-    expect run_command("O 150 L+100 S@90")
-      == refusal("'S@90' is out of order: the line before it reaches 150")
-    expect run_command("' '") == refusal("the layout is empty. Try 'O 150 L+100 80 A12 ? S'")
-    expect run_command("").exit_code == 2
-    expect run_command("--help").stdout.contains("usage")
-  })
-}
+// ---- An end at infinity
 
 test "a telescope is focused for a relaxed eye" with scenarios {
   expect_report(
@@ -209,6 +272,53 @@ test "a screen at infinity is out of focus for a near image" with scenarios {
   )
 }
 
+// ---- Limiting openings and field stops
+
+test "an opening that hides the image is named as a field stop" with scenarios {
+  expect_report(
+    "'O20 150 L+100 300 A1 0 S'",
+    """
+      Gaps: O20 150 L+100 300 A1 0 S
+      Rail: O20@0 L+100@150 A1@450 S@450
+
+      Lens       Image at  From lens  Magnification  Height  Kind
+      L+100@150       450       +300             -2      40  inverted, real
+
+      No opening limits the light.
+      A1@450 is a field stop: it can crop the view, but not dim it.
+      The screen is in focus.
+
+      """,
+  )
+}
+
+test "a field stop comes between the limiting opening and the beam" with scenarios {
+  expect_report(
+    "'O9@inf A25 0 L+200 200 A4 ? L+50 S@inf'",
+    """
+      One gap brings the screen into focus.
+
+      ? = 50 mm
+      Gaps: O9@inf A25 0 L+200 200 A4 50 L+50 S@inf
+      Rail: O9@inf A25@0 L+200@0 A4@200 L+50@250 S@inf
+
+      Lens      Image at  From lens  Combined f  Height  Kind
+      L+200@0        200       +200        +200     1.8  inverted, real
+      L+50@250  infinity
+
+      A25@0 limits the light.
+      A4@200 is a field stop: it can crop the view, but not dim it.
+      Beam in: 25 mm wide.
+      Beam out: 6.25 mm wide.
+      Angular magnification: -4 (inverted).
+      The screen is in focus.
+
+      """,
+  )
+}
+
+// ---- Reports with no answer
+
 test "a telescope that can't be focused has no answer" with scenarios {
   expect_no_answer(
     "'O@inf L+100 ? L-150 S@inf'",
@@ -225,24 +335,41 @@ test "a telescope that can't be focused has no answer" with scenarios {
   )
 }
 
-test "a misused inf is refused with its reason" with scenarios {
-  with_tool(() => {
-    expect run_command("'O@inf A5 S@inf'")
-      == refusal("word 1, 'O@inf': a layout with inf needs a lens")
-    expect run_command("'O@-inf L+100'")
-      == refusal("word 1, 'O@-inf': infinity can only be written as O@inf or S@inf")
-    expect run_command("'O 100 L+100 5 S@inf'")
-      == refusal("word 5, 'S@inf': S@inf takes no gap: put it right after the last lens or opening")
-  })
+test "an image that the next lens may catch is only real if the gap is wide enough" with scenarios {
+  expect_no_answer(
+    "'O 150 L+100 ? L+50 50 S'",
+    """
+      No gap brings the screen into focus.
+
+      Before the unknown gap:
+      Lens       Image at  From lens  Magnification  Kind
+      L+100@150       450       +300             -2  inverted, real if the gap is wide enough
+
+      No opening limits the light.
+
+      """,
+  )
 }
 
-test "the help shows a telescope that works" with scenarios {
-  telescope = "'O@inf A25 0 L+200 ? L+50 S@inf'"
-  with_tool(() => {
-    expect run_command("--help").stdout.contains(telescope)
-    expect run_command(telescope).stdout.contains("Angular magnification: -4 (inverted).")
-  })
+test "a report with no answer names its field stops, in order" with scenarios {
+  expect_no_answer(
+    "'O 0 A5 150 L+100 300 A2 ? L+50 50 S'",
+    """
+      No gap brings the screen into focus.
+
+      Before the unknown gap:
+      Lens       Image at  From lens  Magnification  Kind
+      L+100@150       450       +300             -2  inverted, real
+
+      No opening limits the light.
+      A5@0 is a field stop: it can crop the view, but not dim it.
+      A2@450 is a field stop: it can crop the view, but not dim it.
+
+      """,
+  )
 }
+
+// ---- Which mark is used
 
 test "each of two answers gets its nearest mark" with scenarios {
   expect_report(
@@ -356,32 +483,6 @@ test "marks count from the rail's 0, and sliding parts keep their gaps" with sce
   )
 }
 
-test "a mark can put a screen at infinity out of focus" with scenarios {
-  expect_report(
-    "--marks 25 'O@inf A25 0 L+200 ? L+40 S@inf'",
-    """
-      One gap brings the screen into focus.
-
-      ? = 240 mm
-      Gaps: O@inf A25 0 L+200 240 L+40 S@inf
-      Rail: O@inf A25@0 L+200@0 L+40@240 S@inf
-
-      Lens      Image at  From lens  Combined f  Kind
-      L+200@0        200       +200        +200  inverted, real
-      L+40@240  infinity
-
-      A25@0 limits the light.
-      Beam in: 25 mm wide.
-      Beam out: 5 mm wide.
-      Angular magnification: -5 (inverted).
-      The screen is in focus.
-      Nearest mark: O@inf A25@0 L+200@0 L+40@250 S@inf
-      There, the screen is out of focus: the last image is at 450, not at infinity.
-
-      """,
-  )
-}
-
 test "the nearest mark is judged from the exact position" with scenarios {
   expect_report(
     "--marks 1 'O ? L+50 S@660'",
@@ -416,74 +517,7 @@ test "the nearest mark is judged from the exact position" with scenarios {
   )
 }
 
-test "a mark can send the last image to infinity" with scenarios {
-  expect_report(
-    "--marks 0.5 'O ? L+10 2000 S'",
-    """
-      One gap brings the screen into focus.
-
-      ? = 10.05 mm (rounded)
-      Gaps: O 10.05 L+10 2000 S
-      Rail: O@0 L+10@10.05 S@2010.05
-
-      Lens        Image at  From lens  Magnification  Kind
-      L+10@10.05   2010.05      +2000           -199  inverted, real
-
-      No opening limits the light.
-      The screen is in focus at the exact gap.
-      Nearest mark: O@0 L+10@10 S@2010
-      There, the screen is out of focus: the last image is at infinity.
-
-      """,
-  )
-}
-
-test "--marks is refused unless it's a length of more than 0" with scenarios {
-  reason = "--marks must be more than 0 millimeters, with at most three decimal places (see --help)"
-  with_tool(() => {
-    for pitch in ["0", "-0", "0.000", "-5", "1.0001", "5mm", "1e3", "inf", ".", ""] {
-      expect run_command("--marks '{pitch}' 'O 150 L+100 ? S'") == refusal(reason)
-    }
-
-    expect run_command("--marks 0 'O 150 S'") == refusal(reason)
-    expect run_command("--marks 'O 150 L+100 ? S'")
-      == refusal("--marks needs a length and a layout. Try --marks 5 'O ? L+100 S@500'")
-  })
-}
-
-test "--marks is written as any length is, before the layout or after it" with scenarios {
-  with_tool(() => {
-    expected = run_command("--marks 0.5 'O 130 L+100 ? S'")
-    expect expected.stdout.contains("Nearest mark: O@0 L+100@130 S@563.5\n")
-    for pitch in [".5", "+0.5", "00.50000"] {
-      expect run_command("'O 130 L+100 ? S' --marks {pitch}") == expected
-    }
-  })
-}
-
-test "--marks changes nothing where no gap is solved" with scenarios {
-  with_tool(() => {
-    for line in ["O 151 L+100 299 S", "O 50 L+100 ? S", "O 100 L+100 ? L+50 50 S", "O -5 S"] {
-      expect run_command("--marks 7 '{line}'") == run_command("'{line}'")
-    }
-  })
-}
-
-test "an answer that no mark suits is still an answer" with scenarios {
-  line = "'O 130 A9 ? L+100 A9@145 S@500'"
-  with_tool(() => {
-    stdout = "{run_command(line).stdout}No mark keeps the parts in order.\n"
-    expect run_command("--marks 25 {line}") == CommandResult { stdout }
-  })
-}
-
-test "the help shows a use of --marks that works" with scenarios {
-  example = "--marks 5 'O ? L+100 S@500'"
-  with_tool(() => {
-    expect run_command("--help").stdout.contains(example)
-    expect run_command(example).stdout.contains("Nearest mark: O@0 L+100@140 S@500\n")
-  })
-}
+// ---- The screen at a mark
 
 test "a rounded answer is only in focus at the exact gap" with scenarios {
   expect_report(
@@ -507,66 +541,55 @@ test "a rounded answer is only in focus at the exact gap" with scenarios {
   )
 }
 
-test "an opening that hides the image is named as a field stop" with scenarios {
+test "a mark can put a screen at infinity out of focus" with scenarios {
   expect_report(
-    "'O20 150 L+100 300 A1 0 S'",
-    """
-      Gaps: O20 150 L+100 300 A1 0 S
-      Rail: O20@0 L+100@150 A1@450 S@450
-
-      Lens       Image at  From lens  Magnification  Height  Kind
-      L+100@150       450       +300             -2      40  inverted, real
-
-      No opening limits the light.
-      A1@450 is a field stop: it can crop the view, but not dim it.
-      The screen is in focus.
-
-      """,
-  )
-}
-
-test "a field stop comes between the limiting opening and the beam" with scenarios {
-  expect_report(
-    "'O9@inf A25 0 L+200 200 A4 ? L+50 S@inf'",
+    "--marks 25 'O@inf A25 0 L+200 ? L+40 S@inf'",
     """
       One gap brings the screen into focus.
 
-      ? = 50 mm
-      Gaps: O9@inf A25 0 L+200 200 A4 50 L+50 S@inf
-      Rail: O9@inf A25@0 L+200@0 A4@200 L+50@250 S@inf
+      ? = 240 mm
+      Gaps: O@inf A25 0 L+200 240 L+40 S@inf
+      Rail: O@inf A25@0 L+200@0 L+40@240 S@inf
 
-      Lens      Image at  From lens  Combined f  Height  Kind
-      L+200@0        200       +200        +200     1.8  inverted, real
-      L+50@250  infinity
+      Lens      Image at  From lens  Combined f  Kind
+      L+200@0        200       +200        +200  inverted, real
+      L+40@240  infinity
 
       A25@0 limits the light.
-      A4@200 is a field stop: it can crop the view, but not dim it.
       Beam in: 25 mm wide.
-      Beam out: 6.25 mm wide.
-      Angular magnification: -4 (inverted).
+      Beam out: 5 mm wide.
+      Angular magnification: -5 (inverted).
       The screen is in focus.
+      Nearest mark: O@inf A25@0 L+200@0 L+40@250 S@inf
+      There, the screen is out of focus: the last image is at 450, not at infinity.
 
       """,
   )
 }
 
-test "a report with no answer names its field stops, in order" with scenarios {
-  expect_no_answer(
-    "'O 0 A5 150 L+100 300 A2 ? L+50 50 S'",
+test "a mark can send the last image to infinity" with scenarios {
+  expect_report(
+    "--marks 0.5 'O ? L+10 2000 S'",
     """
-      No gap brings the screen into focus.
+      One gap brings the screen into focus.
 
-      Before the unknown gap:
-      Lens       Image at  From lens  Magnification  Kind
-      L+100@150       450       +300             -2  inverted, real
+      ? = 10.05 mm (rounded)
+      Gaps: O 10.05 L+10 2000 S
+      Rail: O@0 L+10@10.05 S@2010.05
+
+      Lens        Image at  From lens  Magnification  Kind
+      L+10@10.05   2010.05      +2000           -199  inverted, real
 
       No opening limits the light.
-      A5@0 is a field stop: it can crop the view, but not dim it.
-      A2@450 is a field stop: it can crop the view, but not dim it.
+      The screen is in focus at the exact gap.
+      Nearest mark: O@0 L+10@10 S@2010
+      There, the screen is out of focus: the last image is at infinity.
 
       """,
   )
 }
+
+// ---- Marks that don't fit
 
 test "a nearer mark that's passed over is named" with scenarios {
   expect_report(
@@ -613,6 +636,14 @@ test "the higher mark of a tie is passed over without a word" with scenarios {
   )
 }
 
+test "an answer that no mark suits is still an answer" with scenarios {
+  line = "'O 130 A9 ? L+100 A9@145 S@500'"
+  with_tool(() => {
+    stdout = "{run_command(line).stdout}No mark keeps the parts in order.\n"
+    expect run_command("--marks 25 {line}") == CommandResult { stdout }
+  })
+}
+
 test "no mark is named as nearer if none is used" with scenarios {
   expect_report(
     "--marks 25 'O@110 ? L+2 A5@120 S@inf'",
@@ -636,18 +667,12 @@ test "no mark is named as nearer if none is used" with scenarios {
   )
 }
 
-test "an image that the next lens may catch is only real if the gap is wide enough" with scenarios {
-  expect_no_answer(
-    "'O 150 L+100 ? L+50 50 S'",
-    """
-      No gap brings the screen into focus.
+// ---- Reports that get no mark
 
-      Before the unknown gap:
-      Lens       Image at  From lens  Magnification  Kind
-      L+100@150       450       +300             -2  inverted, real if the gap is wide enough
-
-      No opening limits the light.
-
-      """,
-  )
+test "--marks changes nothing where no gap is solved" with scenarios {
+  with_tool(() => {
+    for line in ["O 151 L+100 299 S", "O 50 L+100 ? S", "O 100 L+100 ? L+50 50 S", "O -5 S"] {
+      expect run_command("--marks 7 '{line}'") == run_command("'{line}'")
+    }
+  })
 }
