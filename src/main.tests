@@ -71,8 +71,10 @@ test "a mistake is refused with its reason" with scenarios {
   with_tool(() => {
     expect run_command("O -5 S")
       == refusal("word 2, '-5': a gap or a rail position can't be negative")
-    expect run_command("O 150 L+100 S@90")
-      == refusal("'S@90' is out of order: the line before it reaches 150")
+    for line in ["O 150 L+100 S@90", "'O 150 L+100 S@90'"] {
+      expect run_command(line) == refusal("'S@90' is out of order: the line before it reaches 150")
+    }
+
     expect run_command("' '") == refusal("the layout is empty. Try 'O 150 L+100 80 A12 ? S'")
     expect run_command("").exit_code == 2
   })
@@ -118,6 +120,60 @@ test "the spec's line is solved" with scenarios {
       L+100@150       450       +300             -2  inverted, real
 
       A12@230 limits the light.
+      The screen is in focus.
+
+      """,
+  )
+}
+
+test "a screen that barely misses is in focus to the nearest 0.001 mm" with scenarios {
+  expect_report(
+    "'O 200.001 L+100 199.999 S'",
+    """
+      Gaps: O 200.001 L+100 199.999 S
+      Rail: O@0 L+100@200.001 S@400
+
+      Lens           Image at  From lens  Magnification  Kind
+      L+100@200.001       400   +199.999             -1  inverted, real
+
+      No opening limits the light.
+      The screen is in focus, to the nearest 0.001 mm.
+
+      """,
+  )
+}
+
+test "a line in lower case is read, and a tiny image keeps its size" with scenarios {
+  expect_report(
+    "'o2 300010 l10'",
+    """
+      Gaps: O2 300010 L+10
+      Rail: O2@0 L+10@300010
+
+      Lens         Image at  From lens  Magnification     Height  Kind
+      L+10@300010    300020        +10     -0.0000333  0.0000667  inverted, real
+
+      No opening limits the light.
+
+      """,
+  )
+}
+
+test "an image can be on its own lens" with scenarios {
+  expect_report(
+    "'O5 ? L+100 L+50@400 0 S'",
+    """
+      One gap brings the screen into focus.
+
+      ? = 200 mm
+      Gaps: O5 200 L+100 200 L+50 0 S
+      Rail: O5@0 L+100@200 L+50@400 S@400
+
+      Lens       Image at  From lens  Magnification  Height  Kind
+      L+100@200       400       +200             -1       5  inverted, real
+      L+50@400        400          0             -1       5  inverted, on the lens
+
+      No opening limits the light.
       The screen is in focus.
 
       """,
@@ -317,6 +373,22 @@ test "a field stop comes between the limiting opening and the beam" with scenari
   )
 }
 
+test "openings that tie are all named, even with no lens" with scenarios {
+  expect_report(
+    "'O 100 A10 100 A20 50 S'",
+    """
+      Gaps: O 100 A10 100 A20 50 S
+      Rail: O@0 A10@100 A20@200 S@250
+
+      There's no lens, so there's no image.
+
+      A10@100 and A20@200 limit the light equally.
+      The screen is out of focus: the object is 250 mm before it.
+
+      """,
+  )
+}
+
 // ---- Reports with no answer
 
 test "a telescope that can't be focused has no answer" with scenarios {
@@ -364,6 +436,30 @@ test "a report with no answer names its field stops, in order" with scenarios {
       No opening limits the light.
       A5@0 is a field stop: it can crop the view, but not dim it.
       A2@450 is a field stop: it can crop the view, but not dim it.
+
+      """,
+  )
+}
+
+test "a held lens's image is given if the gap can't change it" with scenarios {
+  expect_no_answer(
+    "'O ? A5 L+100@150 S@460'",
+    """
+      No gap brings the screen into focus.
+
+      After the unknown gap, however long it is:
+      Lens       Image at  From lens  Magnification  Kind
+      L+100@150       450       +300             -2  inverted, real
+
+      """,
+  )
+}
+
+test "a gap that wouldn't fit is explained by the room that there is" with scenarios {
+  expect_no_answer(
+    "'O ? L+100 A12@100 S@450'",
+    """
+      No gap brings the screen into focus: it would have to be negative, or more than 100 mm.
 
       """,
   )
@@ -675,4 +771,25 @@ test "--marks changes nothing where no gap is solved" with scenarios {
       expect run_command("--marks 7 '{line}'") == run_command("'{line}'")
     }
   })
+}
+
+test "if every gap is in focus, the example has its field stop but no mark" with scenarios {
+  expect_report(
+    "--marks 7 'O ? A1 L+100@150 S@450'",
+    """
+      Every gap from 0 to 150 mm brings the screen into focus.
+
+      For example, ? = 0 mm
+      Gaps: O 0 A1 150 L+100 300 S
+      Rail: O@0 A1@0 L+100@150 S@450
+
+      Lens       Image at  From lens  Magnification  Kind
+      L+100@150       450       +300             -2  inverted, real
+
+      No opening limits the light.
+      A1@0 is a field stop: it can crop the view, but not dim it.
+      The screen is in focus.
+
+      """,
+  )
 }
