@@ -1,8 +1,12 @@
 # Optical Bench Shorthand
 
-`bench` reads a one-line layout of thin lenses, gaps and openings. It locates each image, names the opening that limits the light, solves for one unknown gap, and rewrites the line as positions along the rail.
+`bench` is a command for students in an optics lab who want to plan a setup or check one. You give it a one-line layout of thin lenses, gaps and openings. It locates each image, names the opening that limits the light, solves for one unknown gap, and rewrites the line as positions along the rail. It assumes that the rays stay close to the axis.
 
-Build it with `stet release -o out/bench`. Put the line in quotes, since a shell has its own use for `?`.
+## Running it
+
+With Stet installed, build it in this folder with `stet release -o out/bench`.
+
+Say that your object is 150 mm before a lens with a focal length of 100 mm, and a 12 mm opening is 80 mm further on. To learn where the screen goes, write `?` for the gap before it. Put the line in quotes, since a shell has its own use for `?`.
 
     $ out/bench 'O 150 L+100 80 A12 ? S'
     One gap brings the screen into focus.
@@ -16,6 +20,8 @@ Build it with `stet release -o out/bench`. Put the line in quotes, since a shell
 
     A12@230 limits the light.
     The screen is in focus.
+
+So the screen goes 220 mm past the opening, at 450 on the rail. The image there is upside down, and twice the object's size. `out/bench --help` sums up the shorthand.
 
 ## The shorthand
 
@@ -62,7 +68,7 @@ For a distant object, the table has `Combined f` in place of `Magnification`. Th
 
 ## Reading a report
 
-Gaps are shown to 0.001 mm. An answer that's marked "(rounded)" gets this line, with `S@inf` too:
+The arithmetic is exact, and numbers are only rounded to be printed. Gaps are shown to 0.001 mm. An answer that's marked "(rounded)" gets this line, with `S@inf` too:
 
     The screen is in focus at the exact gap.
 
@@ -108,11 +114,9 @@ If every mark would push one part past another, the answer gets only the line `N
 
 It exits with 0 after a report, 1 if no gap brings the screen into focus, 2 for a mistake in the line or in `--marks`, and 3 if the report couldn't be written.
 
-## How sure it is
+## What is proved
 
-The arithmetic is exact, square roots included, and numbers are only rounded to be printed.
-
-**Proved,** with either end at infinity, both or neither:
+Stet's compiler proves these for every line that gets a result, with or without an end at infinity. They're about the numbers that the program works out, and not about the text that shows them.
 
 Reading a line
 - A line that's accepted keeps all of its words, in order, and gains nothing but a gap of 0 after `O@inf`. It has no second `?`, no `?` without a screen, no part after the screen, and no `inf` without a lens.
@@ -121,35 +125,37 @@ Reading a line
 
 Solving for `?`
 - A `?` always gets a verdict: one gap, two gaps, every gap or no gap.
-- A solved gap fits: it's never negative, and never moves one part past another. That still holds once it's rounded, which is to the nearest 0.001 mm.
-- The answers are just the gaps that fit and solve the thin-lens equation for the whole line. Neither of two is dropped, and none is given twice. For a rounded answer, "neither is dropped" takes the usual count of a quadratic's roots on trust.
-- "Every gap" is only said if every gap is in focus, and "No gap" only if none that fits is. Those two are proved for gaps in steps of 0.001 mm.
+- A solved gap is never negative, and never moves one part past another, before or after it's rounded to the nearest 0.001 mm.
+- For gaps in steps of 0.001 mm, the verdict is the thin-lens equation's: it gives just those that fit and bring the screen into focus.
+- Before any rounding, each answer is an exact root of the line's quadratic equation, and none is given twice.
 
 Images and openings
 - Images are worked out at the exact gap, never the rounded one.
-- Each image's position and magnification, whether it's at infinity, and the angular magnification are what the thin-lens equation gives. For a distant object, so is the number behind `Combined f`. For an answer that had to be rounded, this is only tested.
-- The limiting openings are just those that pass the narrowest cone or beam from the object's foot, ties included. There's always one, unless every opening is at the object or at an image.
-- An opening counts as a field stop just when the light meets it at the object or at an image, as the thin-lens equation places them. For an answer that had to be rounded, this is only tested. So is giving each one its line.
-- A beam along the axis that's as wide as `Beam in`, before rounding, gets through every opening, and no wider one does. If it leaves parallel, its width in over its width out is the angular magnification's size.
+- When no gap has to be rounded, the thin-lens equation gives each image's position and magnification, whether it's at infinity, and the angular magnification. The field stops are then just the openings that the light meets at the object or at an image.
+- The limiting openings are just those that pass the narrowest cone or beam from the object's foot, ties included. There's always one, unless every opening is a field stop.
+- A beam along the axis that's as wide as `Beam in` gets through every opening, and no wider one does. If it leaves parallel, its width in over its width out is the angular magnification's size.
 
 Marks
-- The part after the `?` goes to the nearest mark that keeps the parts in order, or the higher one in a tie. No mark is given only if none fits. The parts that slide with it keep their gaps, and no others move.
-- If a mark is strictly nearer than the one that's used, it's found, and it would put the parts out of order. There's never a second, and none is found otherwise. Printing its line is only tested.
+- The part after the `?` goes to the nearest mark that keeps the parts in order, or the higher one in a tie. It gets no mark only if none fits. The parts that slide with it keep their gaps, and no others move.
+- A nearer mark is found just when there is one, and it would put the parts out of order.
 - The last image at a mark is where the thin-lens equation puts it for the layout that's shown there, even if the answer was rounded.
 
 Arithmetic
 - Adding, subtracting, multiplying, dividing and comparing are exact, square roots included.
 
-The proofs stop at the numbers. Reading a length or a part from its word is only tested. So is putting the right number in the right place in the report, and printing it. So is every line about the screen, at a mark or not: whether it says "in focus", and if not, how far out and on which side.
+## What is only tested
 
-**Tested,** by examples, and by comparing whole reports, digit for digit, with a separate textbook model on generated benches:
-- Every printed number, and how many places it has.
-- Each image's height, its kind and which way up it is, the lines that name the limiting opening and the field stops, and the line about the screen.
-- `Combined f`, a near object's `Beam out`, and which reports get the beam and angular magnification lines.
-- Which answers are marked "(rounded)", and which way a half is rounded. Each `Rail` line above a plain `The screen is in focus.` is typed back in, and has to get that same line.
-- The rest of the report when no gap, or every gap, is in focus, including which images it can still give. With no answer, a gap of 0, the widest gap and one between are typed in, and each image's kind has to hold for all three, or say that it depends on the gap.
-- The lines that `--marks` adds, and which reports get them. Each bench is also run without marks, and has to get the same report apart from those lines. Each `Nearest mark` layout is typed back in, and has to get the same verdict on its screen.
+Tests check the rest, by examples and on generated benches, whose whole reports are compared with a separate textbook model, digit for digit. They check that:
 
-Those benches have a `?` in each place or none, answers with square roots, held parts, object heights, objects away from 0, either end or both at infinity, fractions of a millimeter and huge lengths. Other tests cover reading and printing a line, that `Gaps` and `Rail` lines type back in as the same layout, that a good line is accepted, and the reason that a mistyped one is given.
+- Each word of a line is read as the right length or part, a good line is accepted, and a mistyped one gets the right reason. The exit codes are right too.
+- Each number is printed in the right place and rounded as it should be, and the right answers are marked "(rounded)".
+- The printed `Gaps` and `Rail` lines type back in as the same layout.
+- A rounded answer agrees with the thin-lens equation, as do its images, its field stops and its angular magnification. No such answer is missed.
+- Each image's height, kind and way up are right, and so are `Combined f` and a near object's `Beam out`.
+- Every line about the screen is true, at a mark or not. Each `Nearest mark` layout, and each `Rail` line above a plain `The screen is in focus.`, gets the same verdict when it's typed back in.
+- The right reports get the lines about openings, field stops, beams, angular magnification and marks, and `--marks` changes nothing else.
+- The rest of the report is right when no gap, or every gap, is in focus. With no answer, each image's kind holds at a gap of 0, at the widest gap and at one between, or else says that it depends on the gap.
 
-**Checked on every call,** where a failure would stop the program and not give a wrong answer: the whole-number square root, that the equation is at most quadratic, that numbers which are combined have the same root, and that no denominator is 0.
+## What is checked as it runs
+
+Four things are checked on every call, where a failure would stop the program and not give a wrong answer: that a whole-number square root is right, that the equation is at most quadratic, that numbers which are combined have the same root, and that no denominator is 0.
